@@ -23,3 +23,55 @@ test "nobody else adds people, and a name is used once" with scenarios {
     expect anonymous().post("/people", new_person("bo", [])).status() == 401
   })
 }
+
+test "an admin changes a person's jobs" with scenarios {
+  with_server(() => {
+    admin = signed_in("admin")
+    id = admin.post("/people", new_person("ann", ["clerk"])).text_at("id")
+    expect signed_in("ann").put("/people/{id}/jobs", `{"jobs":["inspector"]}`).status() == 403
+    expect admin.put("/people/nobody/jobs", `{"jobs":[]}`).status() == 404
+    expect admin.put("/people/{id}/jobs", `{"jobs":["operator"]}`).status() == 204
+
+    listed = admin.get("/people")
+    expect listed.text_at("people.0.name") == "admin" and listed.text_at("people.1.id") == id
+    expect listed.json_at("people.1.jobs") == `["operator"]`
+  })
+}
+
+fn login_status(name: Str, password: Str) -> Int {
+  anonymous()
+    .post("/login", json.object().put("name", name).put("password", password).finish())
+    .status()
+}
+
+test "a disabled person is shut out until they're enabled" with scenarios {
+  with_server(() => {
+    admin = signed_in("admin")
+    id = admin.post("/people", new_person("ann", ["clerk"])).text_at("id")
+    ann = signed_in("ann")
+    expect admin.post("/people/{id}/disable", "").status() == 204
+    expect admin.get("/people").json_at("people.1.disabled") == "true"
+    expect ann.post("/logout", "").status() == 401
+    expect login_status("ann", "ann password") == 403
+
+    expect admin.post("/people/{id}/enable", "").status() == 204
+    back = signed_in("ann")
+    expect back.post("/logout", "").status() == 204
+    expect back.post("/logout", "").status() == 401
+  })
+}
+
+test "a person changes their password, and an admin resets it" with scenarios {
+  with_server(() => {
+    admin = signed_in("admin")
+    id = admin.post("/people", new_person("ann", [])).text_at("id")
+    change = `{"old_password":"ann password","password":"only ann knows"}`
+    expect signed_in("ann").put("/me/password", change).status() == 200
+    expect login_status("ann", "ann password") == 401
+    expect login_status("ann", "only ann knows") == 200
+
+    expect admin.put("/people/{id}/password", `{"password":"a fresh start"}`).status() == 204
+    expect login_status("ann", "only ann knows") == 401
+    expect login_status("ann", "a fresh start") == 200
+  })
+}
