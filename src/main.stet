@@ -10,10 +10,12 @@ import server/http
 import server/members
 import server/saved_state
 import ./people
+import ./plates
 import ./state { admin_role, database }
 
 fn add_routes(edit router: http.Router<Text>) {
   people.add_routes(edit router)
+  plates.add_routes(edit router)
   router.health("/healthz", () => true)
 }
 

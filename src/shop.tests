@@ -15,3 +15,33 @@ pub fn signed_in(name: Str) -> TestClient {
 pub fn new_person(name: Str, jobs: List<Text>) -> Text {
   json.object().put("name", name).put("password", "{name} password").put("jobs", jobs).finish()
 }
+
+pub fn hire(admin: TestClient, name: Str, jobs: List<Text>) -> TestClient {
+  expect admin.post("/people", new_person(name, jobs)).status() == 201
+  signed_in(name)
+}
+
+// The admin, and one person for each job.
+pub data Shop { admin: TestClient, clerk: TestClient, operator: TestClient, inspector: TestClient }
+
+pub fn with_shop(scene: fn(Shop)) {
+  with_server(() => {
+    admin = signed_in("admin")
+    scene(Shop {
+      admin,
+      clerk: hire(admin, "cleo", ["clerk"]),
+      operator: hire(admin, "otto", ["operator"]),
+      inspector: hire(admin, "ines", ["inspector"]),
+    })
+  })
+}
+
+// Weights are passed as text, so that a test can send one that the server has to refuse.
+pub fn plate_json(heat: Str, kg: Str) -> Text {
+  "\{\"heat\":{json.quote(heat)},\"weight_kg\":{kg}}"
+}
+
+// Returns the new plate's id.
+pub fn Shop.plate(self, heat: Str, kg: Str) -> Text {
+  @clerk.post("/plates", plate_json(heat, kg)).text_at("id")
+}

@@ -1,0 +1,46 @@
+import server/scenarios { anonymous }
+import ./shop { plate_json, with_shop }
+
+test "a clerk registers a plate, and anyone who is signed in sees it" with scenarios {
+  with_shop(shop => {
+    added = shop.clerk.post("/plates", `{"heat":"h-71a","weight_kg":942.5,"label":"S355, 20 mm"}`)
+    expect added.status() == 201
+
+    path = "/plates/{added.text_at("id")}"
+    plate = shop.operator.get(path)
+    expect plate.body == added.body
+    expect plate.text_at("heat") == "H-71A" and plate.json_at("weight_kg") == "942.500"
+    expect plate.text_at("label") == "S355, 20 mm" and plate.text_at("registered.by") == "cleo"
+    expect anonymous().get(path).status() == 401
+    expect shop.operator.get("/plates/nothing").status() == 404
+  })
+}
+
+test "only a clerk registers a plate" with scenarios {
+  with_shop(shop => {
+    for person in [shop.admin, shop.operator, shop.inspector] {
+      expect person.post("/plates", plate_json("H1", "10")).status() == 403
+    }
+  })
+}
+
+test "a weight is exact to the gram, and is never rounded" with scenarios {
+  with_shop(shop => {
+    for kg in ["0.001", "1000000"] {
+      expect shop.clerk.post("/plates", plate_json("H1", kg)).status() == 201
+    }
+
+    for kg in ["0", "-1", "0.0001", "1.0005", "1000000.001", "1e30", "null"] {
+      expect shop.clerk.post("/plates", plate_json("H1", kg)).status() == 400
+    }
+  })
+}
+
+test "a heat number that a search could miss is refused" with scenarios {
+  with_shop(shop => {
+    // The fourth begins with a Cyrillic letter.
+    for heat in ["", "H1 ", "H 1", "Н1", "H\n1", "H".repeat(41)[..]] {
+      expect shop.clerk.post("/plates", plate_json(heat, "10")).status() == 400
+    }
+  })
+}

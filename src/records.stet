@@ -1,0 +1,29 @@
+// The rows that record where the steel came from and where it went.
+
+// Kilograms, exact to the gram.
+pub type Kg = Decimal(3)
+pub type Weight = Kg where 0 < it <= 1_000_000, "must be 0.001 to 1000000 kg"
+
+pub type Label = Text where it.size <= 200
+
+// A heat number as someone typed it. A space or a letter from another alphabet is refused, since it
+// would hide a plate from a search for what looks like the same number.
+pub type TypedHeat = Text
+  where 1 <= it.size <= 40 and it.bytes.all(byte => '!' <= byte <= '~'),
+    "must be 1 to 40 ASCII characters, with no spaces"
+
+// A heat number as it's stored and compared.
+pub type Heat = Text where it == it.upper_ascii()
+
+pub fn heat_of(typed: TypedHeat) -> Heat { typed.upper_ascii() }
+
+// Who made an entry, and when.
+pub data Stamp { user_id: Text, name: Text, at: Moment }
+
+// What all of a plate's pieces share. The plate itself is also a Piece, under the same id.
+pub data Plate { heat: Heat, weight: Weight, registered: Stamp }
+
+pub type Kind = plate | part | remnant | scrap
+
+// A piece names its plate and holds no copy of the plate's details, so it can't fall behind them.
+pub data Piece { plate_id: Text, kind: Kind, weight: Weight, label: Label }
