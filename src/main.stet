@@ -9,6 +9,7 @@ import server/config
 import server/http
 import server/members
 import server/saved_state
+import ./cuts
 import ./people
 import ./plates
 import ./state { admin_role, database }
@@ -16,6 +17,7 @@ import ./state { admin_role, database }
 fn add_routes(edit router: http.Router<Text>) {
   people.add_routes(edit router)
   plates.add_routes(edit router)
+  cuts.add_routes(edit router)
   router.health("/healthz", () => true)
 }
 

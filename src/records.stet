@@ -25,5 +25,27 @@ pub data Plate { heat: Heat, weight: Weight, registered: Stamp }
 
 pub type Kind = plate | part | remnant | scrap
 
+// `cut` has the id of the cut that used the piece up.
+pub type Status = uncut | cut(Text)
+
 // A piece names its plate and holds no copy of the plate's details, so it can't fall behind them.
-pub data Piece { plate_id: Text, kind: Kind, weight: Weight, label: Label }
+pub data Piece {
+  plate_id: Text,
+  made_by: Text? = none,  // the id of a cut, which only the plate itself lacks
+  kind: Kind,
+  weight: Weight,
+  label: Label,
+  status: Status = :uncut,
+}
+
+// What a piece adds to the total of one cut, and to the steel that's left.
+pub fn Piece.grams_from(self, cut_id: Str) -> Int {
+  if @made_by == cut_id { @weight.units } else { 0 }
+}
+
+pub fn Piece.uncut_grams(self) -> Int {
+  if @status is :uncut { @weight.units } else { 0 }
+}
+
+// `weight` is the parent's.
+pub data Cut { parent_id: Text, weight: Weight, recorded: Stamp }

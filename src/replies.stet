@@ -1,7 +1,40 @@
 // The parts of a reply that several routes share.
 import json { Json }
-import ./records { Stamp }
+import ./records { Kg, Kind, Piece, Stamp }
+import ./state { State }
 
 pub data StampReply is Json { by: Text, at: Moment }
 
 pub fn stamp(stored: Stamp) -> StampReply { StampReply { by: stored.name, at: stored.at } }
+
+pub type StatusReply = uncut | cut
+
+pub data PieceReply is Json {
+  id: Text,
+  kind: Kind,
+  weight_kg: Kg,
+  label: Text,
+  heat: Text,
+  plate_id: Text,
+  status: StatusReply,
+  made_by_cut: Text?,
+  used_by_cut: Text?,
+}
+
+pub fn piece(state: State, id: Str, stored: Piece) -> PieceReply {
+  plate = state.plates.get(stored.plate_id) else panic("a piece's plate is never removed")
+  PieceReply {
+    id,
+    kind: stored.kind,
+    weight_kg: stored.weight,
+    label: stored.label,
+    heat: plate.heat,
+    plate_id: stored.plate_id,
+    status: match stored.status {
+      :uncut => :uncut
+      :cut(_) => :cut
+    },
+    made_by_cut: stored.made_by,
+    used_by_cut: if stored.status is :cut(cut_id) { cut_id } else { none },
+  }
+}

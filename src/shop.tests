@@ -1,6 +1,6 @@
 // Helpers for tests that run the real server on a simulated network, disk and clock.
 import json
-import server/scenarios { TestClient, anonymous, as_user }
+import server/scenarios { Reply, TestClient, anonymous, as_user }
 import ./main
 
 pub fn with_server(scene: fn()) {
@@ -44,4 +44,22 @@ pub fn plate_json(heat: Str, kg: Str) -> Text {
 // Returns the new plate's id.
 pub fn Shop.plate(self, heat: Str, kg: Str) -> Text {
   @clerk.post("/plates", plate_json(heat, kg)).text_at("id")
+}
+
+// Makes a cut's body from a text such as "part 6, remnant 3.5, scrap 0.5".
+pub fn cut_json(pieces: Str) -> Text {
+  items = pieces.split(',').map(piece => {
+    (kind, kg) = piece.trim().cut(' ')
+    "\{\"kind\":\"{kind}\",\"weight_kg\":{kg else panic("a piece needs a weight")}}"
+  })
+
+  "\{\"pieces\":[{items.join(",")}]}"
+}
+
+pub fn Shop.cut(self, parent_id: Str, pieces: Str) -> Reply {
+  @operator.post("/pieces/{parent_id}/cut", cut_json(pieces))
+}
+
+pub fn is_error(reply: Reply, status: Int, code: Str) -> Bool {
+  reply.status() == status and reply.text_at("error") == code
 }

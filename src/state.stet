@@ -2,7 +2,7 @@
 // and each change is synced to disk before its response is sent.
 import server/saved_state { Tx }
 import server/store
-import ./records { Piece, Plate }
+import ./records { Cut, Piece, Plate }
 
 // The sign-in library's role for someone who manages accounts. It allows no work on steel.
 pub const admin_role = 1
@@ -12,10 +12,21 @@ pub type Job = clerk | operator | inspector
 
 pub data Person { name: Text, jobs: List<Job> }
 
+pub data PieceIndexes { made_by: store.Index<Text> }
+
+pub PieceIndexes is store.Indexes<Text, Piece> {
+  fn add_keys(edit self, _id: Text, piece: Piece) {
+    if piece.made_by is some(cut_id) { @made_by.add(cut_id) }
+  }
+}
+
+pub type Pieces = store.Table<Text, Piece, store.InMemory, PieceIndexes>
+
 pub type State {
   pub people: store.Table<Text, Person> = store.Table(),  // by account id
   pub plates: store.Table<Text, Plate> = store.Table(),
-  pub pieces: store.Table<Text, Piece> = store.Table(),
+  pub pieces: Pieces = store.Table(),
+  pub cuts: store.Table<Text, Cut> = store.Table(),
 }
 
 pub State is store.Tables
@@ -28,7 +39,7 @@ pub State is saved_state.Stored {
   // This runs after every change. If a rule is broken, nothing is saved.
   fn rules(before: State, after: State, edit tx: Tx) {
     // A new table won't compile until it's listed here. Give it rules.
-    State { people, plates, pieces } = after
+    State { people, plates, pieces, cuts } = after
 
     // Who may do what.
 
@@ -40,18 +51,95 @@ pub State is saved_state.Stored {
     kept_plates_by_job = tx.keeps_rule("only a clerk registers a plate", plates_by_job)
     proved require kept_plates_by_job
 
+    is_operator = before.has_job(tx.user_id, :operator)
+    cuts_by_job = cuts.all_changes(before.cuts, (_, _, _) => is_operator)
+    kept_cuts_by_job = tx.keeps_rule("only an operator records a cut", cuts_by_job)
+    proved require kept_cuts_by_job
+
     // Nothing that was recorded is lost.
 
     plates_stay = plates.all_old_rows(before.plates, _ => false)
     kept_plates_stay = tx.keeps_rule("a plate is never removed or rewritten", plates_stay)
     proved require kept_plates_stay
 
-    pieces_stay = pieces.all_old_rows(before.pieces, _ => false)
+    pieces_stay = pieces.all_changes(before.pieces, (_, old_piece, new_piece) => {
+      was = old_piece else return true
+      new_piece is some(piece) and piece == Piece { ..was, status: piece.status }
+    })
+
     kept_pieces_stay = tx.keeps_rule("a piece is never removed or rewritten", pieces_stay)
     proved require kept_pieces_stay
+
+    cuts_stay = cuts.all_old_rows(before.cuts, _ => false)
+    kept_cuts_stay = tx.keeps_rule("a cut is never removed or rewritten", cuts_stay)
+    proved require kept_cuts_stay
+
+    // No piece is cut twice.
+
+    uses_up_parent = cuts.all_changes(before.cuts, (id, old_cut, new_cut) => {
+      (none, some(cut)) = (old_cut, new_cut) else return true
+      before.pieces.get(cut.parent_id) is some(parent)
+        and parent.status is :uncut
+        and parent.kind is :plate | :remnant
+        and parent.weight == cut.weight
+        and pieces.get(cut.parent_id)?.status == :cut(id)
+    })
+
+    kept_uses_up_parent =
+      tx.keeps_rule("a cut uses up the whole of an uncut plate or remnant", uses_up_parent)
+    proved require kept_uses_up_parent
+
+    stays_used = pieces.all_old_rows(before.pieces, piece => piece.status is :uncut)
+    kept_stays_used = tx.keeps_rule("a piece that was cut stays used up", stays_used)
+    proved require kept_stays_used
+
+    // No steel appears or vanishes.
+
+    cuts_balance = cuts.all_changes(before.cuts, (id, old_cut, new_cut) => {
+      (none, some(cut)) = (old_cut, new_cut) else return true
+      grams_added_by(id, before.pieces, pieces) == cut.weight.units
+    })
+
+    kept_cuts_balance = tx.keeps_rule("a cut's pieces add up to its weight", cuts_balance)
+    proved require kept_cuts_balance
+
+    shop_balances = pieces.total_change(before.pieces, piece => piece.uncut_grams())
+      == plates.total_change(before.plates, plate => plate.weight.units)
+    kept_shop_balances =
+      tx.keeps_rule("the uncut pieces add up to the plates' weight", shop_balances)
+    proved require kept_shop_balances
+
+    // The same for each plate by itself. No proof was found for this one.
+    plates_balance = pieces.totals_match(
+      before.pieces,
+      key: piece => piece.plate_id,
+      amount: piece => piece.uncut_grams(),
+      totals: plates,
+      totals_before: before.plates,
+      total: plate => plate.weight.units,
+    )
+    tx.guard_rule("a plate's uncut pieces add up to its weight", plates_balance)
+
+    // Every piece leads back to its plate.
+
+    same_plate = pieces.all_changes(before.pieces, (id, old_piece, new_piece) => {
+      (none, some(piece)) = (old_piece, new_piece) else return true
+      cut_id = piece.made_by else return piece.plate_id == id and plates.has(id)
+      not before.cuts.has(cut_id)
+        and cuts.get(cut_id) is some(cut)
+        and before.pieces.get(cut.parent_id)?.plate_id == piece.plate_id
+    })
+
+    kept_same_plate =
+      tx.keeps_rule("a piece comes with its cut, and belongs to its parent's plate", same_plate)
+    proved require kept_same_plate
   }
 }
 
 fn State.has_job(self, user_id: Str, job: Job) -> Bool {
   @people.get(user_id) is some(person) and person.jobs.has(job)
+}
+
+pub fn grams_added_by(cut_id: Str, before: Pieces, after: Pieces) -> i128 {
+  after.total_change(before, piece => piece.grams_from(cut_id))
 }

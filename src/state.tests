@@ -52,3 +52,82 @@ test "plates and pieces are never removed or rewritten" {
   expect broken_rule(one_plate(), "all", state => state.pieces.remove("p"))
     == "a piece is never removed or rewritten"
 }
+
+fn add_output(
+  edit state: State,
+  id: Str,
+  cut_id: Str,
+  weight: records.Weight,
+  plate_id: Str = "p",
+) {
+  state.pieces.put(id, Piece { plate_id, made_by: cut_id, kind: :remnant, weight, label: "" })
+}
+
+fn set_status(edit state: State, id: Str, status: records.Status) {
+  expect state.pieces.update(id, piece => { piece.status = status })
+}
+
+// Cuts a parent of 10 kg into two remnants, whose ids are the cut's with 1 and 2 after it.
+fn add_cut(edit state: State, id: Str, parent_id: Str = "p") {
+  state.cuts.put(id, Cut { parent_id, weight: 10, recorded: stamp() })
+  set_status(edit state, parent_id, :cut(id))
+  add_output(edit state, "{id}1", id, 6)
+  add_output(edit state, "{id}2", id, 4)
+}
+
+fn one_cut() -> State {
+  var state = one_plate()
+  add_cut(edit state, "c")
+  state
+}
+
+test "only an operator records a cut, and it's never removed" {
+  expect broken_rule(one_plate(), "operator", state => add_cut(edit state, "c")) == ""
+  expect broken_rule(one_plate(), each("clerk", "inspector"), state => add_cut(edit state, "c"))
+    == "only an operator records a cut"
+  expect broken_rule(one_cut(), "all", state => state.cuts.remove("c"))
+    == "a cut is never removed or rewritten"
+}
+
+test "no piece is cut twice" {
+  uses_up = "a cut uses up the whole of an uncut plate or remnant"
+  expect broken_rule(one_cut(), "all", state => add_cut(edit state, "d")) == uses_up
+  expect broken_rule(one_cut(), "all", state => add_cut(edit state, "d", "c1")) == uses_up
+  expect broken_rule(one_plate(), "all", state => {
+    add_cut(edit state, "c")
+    add_cut(edit state, "d")
+  }) == uses_up
+
+  expect broken_rule(one_cut(), "all", state => set_status(edit state, "p", :uncut))
+    == "a piece that was cut stays used up"
+}
+
+test "no steel appears or vanishes" {
+  expect broken_rule(one_plate(), "all", state => {
+    add_cut(edit state, "c")
+    add_output(edit state, "c2", "c", each(3.999, 4.001))
+  }) == "a cut's pieces add up to its weight"
+
+  expect broken_rule(one_cut(), "all", state => set_status(edit state, "c1", :cut("nothing")))
+    == "the uncut pieces add up to the plates' weight"
+}
+
+// Cuts two plates alike, and then files the first pieces of each cut under the given plates.
+fn rule_broken_by_filing(plate_of_c1: Str, plate_of_d1: Str) -> Text {
+  var before = one_plate()
+  add_plate(edit before, "q", 10)
+  broken_rule(before, "all", state => {
+    add_cut(edit state, "c")
+    add_cut(edit state, "d", "q")
+    add_output(edit state, "c1", "c", 6, plate_of_c1)
+    add_output(edit state, "d1", "d", 6, plate_of_d1)
+    add_output(edit state, "d2", "d", 4, "q")
+  })
+}
+
+test "steel can't be moved or swapped between plates" {
+  expect rule_broken_by_filing("p", "q") == ""
+  expect rule_broken_by_filing("q", "q") == "a plate's uncut pieces add up to its weight"
+  expect rule_broken_by_filing("q", "p")
+    == "a piece comes with its cut, and belongs to its parent's plate"
+}

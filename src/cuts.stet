@@ -1,0 +1,107 @@
+// Cutting a plate or a remnant into parts, remnants and scrap.
+import error
+import json { Json }
+import server/http { Created, Reply, Request, Response, SignedIn }
+import server/saved_state { Tx }
+import server/verbs { Verbs }
+import ./access
+import ./records { Cut, Kg, Kind, Label, Piece, Weight }
+import ./replies { PieceReply, StampReply }
+import ./state { database, grams_added_by, State }
+
+pub fn add_routes(edit router: http.Router<Text>) {
+  router.read("GET /cuts/:id", show)
+
+  // A sheet may be nested with thousands of small parts.
+  router.with(http.Options { max_body: 2_000_000, cpu: 2s }, group => {
+    group.write("POST /pieces/:id/cut", record)
+  })
+}
+
+const max_pieces = 5_000
+
+type OutputKind = Kind where it is not :plate, "must be part, remnant or scrap"
+data Output is Json { kind: OutputKind, weight_kg: Weight, label: Label = "" }
+type Outputs = List<Output> where it.size <= max_pieces
+data NewCut is Json { pieces: Outputs }
+
+// The parent is checked and used up in one change, so of two operators only the first succeeds.
+fn record(caller: SignedIn<Text>, request: Request, id: Str, new: NewCut) -> Response {
+  database.write(request, caller, (state, tx) => {
+    cut_id = add_cut(edit state, edit tx, id, new.pieces)
+    Created(cut_reply(state, cut_id)).respond()
+  })
+}
+
+// Fails with the reason if this piece can't be cut into these outputs.
+fn check_cut(parent: Piece, outputs: Outputs) {
+  claim succeeds
+    == (parent.status is :uncut
+      and parent.kind is :plate | :remnant
+      and outputs.sum(output => output.weight_kg) == parent.weight)
+
+  match parent.status {
+    :uncut => {}
+    :cut(_) => fail error.conflict("this piece has already been cut", code: "already_cut")
+  }
+
+  if parent.kind is :part | :scrap {
+    fail error.conflict("only a plate or a remnant can be cut", code: "not_cuttable")
+  }
+
+  total = outputs.sum(output => output.weight_kg)
+  if total != parent.weight {
+    fail error.new(
+      422,
+      "the pieces weigh {total} kg, and their parent {parent.weight} kg",
+      code: "unbalanced",
+    )
+  }
+}
+
+// Returns the new cut's id.
+fn add_cut(edit state: State, edit tx: Tx, parent_id: Str, outputs: Outputs) -> Text {
+  recorded = access.stamp_as(state, tx, :operator)
+  parent = error.found(state.pieces.get(parent_id))
+  check_cut(parent, outputs)
+
+  cut_id = tx.new_id()
+  state.cuts.insert(cut_id, Cut { parent_id, weight: parent.weight, recorded })
+  state.pieces.put(parent_id, Piece { ..parent, status: :cut(cut_id) })
+  spec start = state.pieces
+  for done, Output { kind, weight_kg, label } in outputs {
+    invariant grams_added_by(cut_id, start, state.pieces)
+      == outputs[..done].sum(output => output.weight_kg).units
+    invariant state.pieces.sum_change(start, piece => piece.uncut_grams())
+      == some(outputs[..done].sum(output => output.weight_kg).units)
+
+    piece = Piece { plate_id: parent.plate_id, made_by: cut_id, kind, weight: weight_kg, label }
+    state.pieces.insert(tx.new_id(), piece)
+  }
+
+  cut_id
+}
+
+fn show(_: SignedIn<Text>, request: Request, id: Str) -> CutReply {
+  database.read(request, state => cut_reply(state, id))
+}
+
+data CutReply is Json {
+  id: Text,
+  parent_id: Text,
+  weight_kg: Kg,
+  recorded: StampReply,
+  pieces: List<PieceReply>,
+}
+
+fn cut_reply(state: State, id: Str) -> CutReply {
+  cut = error.found(state.cuts.get(id))
+  made = state.pieces.all_with_key(it => it.made_by, id).to_list()
+  CutReply {
+    id,
+    parent_id: cut.parent_id,
+    weight_kg: cut.weight,
+    recorded: replies.stamp(cut.recorded),
+    pieces: made.map(((piece_id, piece)) => replies.piece(state, piece_id, piece)),
+  }
+}
