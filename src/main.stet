@@ -13,11 +13,13 @@ import ./cuts
 import ./people
 import ./plates
 import ./state { admin_role, database }
+import ./tracing
 
 fn add_routes(edit router: http.Router<Text>) {
   people.add_routes(edit router)
   plates.add_routes(edit router)
   cuts.add_routes(edit router)
+  tracing.add_routes(edit router)
   router.health("/healthz", () => true)
 }
 

@@ -37,7 +37,38 @@ fn show(_: SignedIn<Text>, request: Request, id: Str) -> PlateReply {
   database.read(request, state => plate_reply(state, id))
 }
 
-data PlateReply is Json { id: Text, heat: Text, weight_kg: Kg, label: Text, registered: StampReply }
+// Where a plate's weight is now.
+data Balance is Json {
+  uncut_plate_kg: Kg = 0,
+  parts_kg: Kg = 0,
+  remnants_kg: Kg = 0,
+  scrap_kg: Kg = 0,
+}
+
+fn balance(state: State, plate_id: Str) -> Balance {
+  var totals = Balance {}
+  for row in state.pieces.all_with_key(it => it.plate_id, plate_id) {
+    piece = row.value()
+    if piece.status is not :uncut { continue }
+    match piece.kind {
+      :plate => totals.uncut_plate_kg += piece.weight
+      :part => totals.parts_kg += piece.weight
+      :remnant => totals.remnants_kg += piece.weight
+      :scrap => totals.scrap_kg += piece.weight
+    }
+  }
+
+  totals
+}
+
+data PlateReply is Json {
+  id: Text,
+  heat: Text,
+  weight_kg: Kg,
+  label: Text,
+  registered: StampReply,
+  balance: Balance,
+}
 
 fn plate_reply(state: State, id: Str) -> PlateReply {
   plate = error.found(state.plates.get(id))
@@ -48,5 +79,6 @@ fn plate_reply(state: State, id: Str) -> PlateReply {
     weight_kg: plate.weight,
     label: whole.label,
     registered: replies.stamp(plate.registered),
+    balance: balance(state, id),
   }
 }

@@ -22,13 +22,12 @@ pub data PieceReply is Json {
 }
 
 pub fn piece(state: State, id: Str, stored: Piece) -> PieceReply {
-  plate = state.plates.get(stored.plate_id) else panic("a piece's plate is never removed")
   PieceReply {
     id,
     kind: stored.kind,
     weight_kg: stored.weight,
     label: stored.label,
-    heat: plate.heat,
+    heat: state.plate_of(stored).heat,
     plate_id: stored.plate_id,
     status: match stored.status {
       :uncut => :uncut

@@ -12,10 +12,11 @@ pub type Job = clerk | operator | inspector
 
 pub data Person { name: Text, jobs: List<Job> }
 
-pub data PieceIndexes { made_by: store.Index<Text> }
+pub data PieceIndexes { plate_id: store.Index<Text>, made_by: store.Index<Text> }
 
 pub PieceIndexes is store.Indexes<Text, Piece> {
   fn add_keys(edit self, _id: Text, piece: Piece) {
+    @plate_id.add(piece.plate_id)
     if piece.made_by is some(cut_id) { @made_by.add(cut_id) }
   }
 }
@@ -30,6 +31,10 @@ pub type State {
 }
 
 pub State is store.Tables
+
+pub fn State.plate_of(self, piece: Piece) -> Plate {
+  @plates.get(piece.plate_id) else panic("a plate is never removed")
+}
 
 pub const database = saved_state.Database<State>.new()
 
