@@ -9,6 +9,7 @@ import server/config
 import server/http
 import server/members
 import server/saved_state
+import ./certificates
 import ./cuts
 import ./people
 import ./plates
@@ -19,6 +20,7 @@ fn add_routes(edit router: http.Router<Text>) {
   people.add_routes(edit router)
   plates.add_routes(edit router)
   cuts.add_routes(edit router)
+  certificates.add_routes(edit router)
   tracing.add_routes(edit router)
   router.health("/healthz", () => true)
 }

@@ -5,6 +5,7 @@ import server/http { Created, Reply, Request, Response, SignedIn }
 import server/saved_state { Tx }
 import server/verbs { Verbs }
 import ./access
+import ./certificates { CertificateReply, NewCertificate }
 import ./records { Kg, Label, Piece, Plate, TypedHeat, Weight, heat_of }
 import ./replies { StampReply }
 import ./state { database, State }
@@ -14,7 +15,12 @@ pub fn add_routes(edit router: http.Router<Text>) {
   router.read("GET /plates/:id", show)
 }
 
-data NewPlate is Json { heat: TypedHeat, weight_kg: Weight, label: Label = "" }
+data NewPlate is Json {
+  heat: TypedHeat,
+  weight_kg: Weight,
+  label: Label = "",
+  certificate: NewCertificate?,
+}
 
 fn register(caller: SignedIn<Text>, request: Request, new: NewPlate) -> Response {
   database.write(request, caller, (state, tx) => {
@@ -30,6 +36,10 @@ fn add_plate(edit state: State, edit tx: Tx, new: NewPlate) -> Text {
   weight = new.weight_kg
   state.plates.insert(id, Plate { heat: heat_of(new.heat), weight, registered })
   state.pieces.insert(id, Piece { plate_id: id, kind: :plate, weight, label: new.label })
+  if new.certificate is some(certificate) {
+    _ = certificates.add(edit state, edit tx, id, certificate, registered)
+  }
+
   id
 }
 
@@ -68,6 +78,7 @@ data PlateReply is Json {
   label: Text,
   registered: StampReply,
   balance: Balance,
+  certificates: List<CertificateReply>,
 }
 
 fn plate_reply(state: State, id: Str) -> PlateReply {
@@ -80,5 +91,6 @@ fn plate_reply(state: State, id: Str) -> PlateReply {
     label: whole.label,
     registered: replies.stamp(plate.registered),
     balance: balance(state, id),
+    certificates: certificates.carried_by(state, id),
   }
 }

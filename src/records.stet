@@ -1,10 +1,12 @@
 // The rows that record where the steel came from and where it went.
+import json { Json }
 
 // Kilograms, exact to the gram.
 pub type Kg = Decimal(3)
 pub type Weight = Kg where 0 < it <= 1_000_000, "must be 0.001 to 1000000 kg"
 
 pub type Label = Text where it.size <= 200
+pub type Line = Text where not it.is_blank() and it.size <= 200, "must have 1 to 200 bytes of text"
 
 // A heat number as someone typed it. A space or a letter from another alphabet is refused, since it
 // would hide a plate from a search for what looks like the same number.
@@ -49,3 +51,15 @@ pub fn Piece.uncut_grams(self) -> Int {
 
 // `weight` is the parent's.
 pub data Cut { parent_id: Text, weight: Weight, recorded: Stamp }
+
+// A line of a certificate as it's printed, such as "yield" and "372 MPa".
+pub data TestResult is Json { name: Line, value: Line }
+pub type TestResults = List<TestResult> where 1 <= it.size <= 100
+
+pub data Certificate {
+  heat: Heat,
+  number: Line,
+  issuer: Line,
+  results: TestResults,
+  attached: Stamp,
+}

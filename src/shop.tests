@@ -2,6 +2,7 @@
 import json
 import server/scenarios { Reply, TestClient, anonymous, as_user }
 import ./main
+import ./records
 
 pub fn with_server(scene: fn()) {
   scenarios.run(main.main, settings: ["ADMIN_NAME=admin", "ADMIN_PASSWORD=admin password"], scene)
@@ -62,4 +63,18 @@ pub fn Shop.cut(self, parent_id: Str, pieces: Str) -> Reply {
 
 pub fn is_error(reply: Reply, status: Int, code: Str) -> Bool {
   reply.status() == status and reply.text_at("error") == code
+}
+
+pub fn certificate_json(heat: Str, number: Str) -> Text {
+  results: List<records.TestResult> = [records.TestResult { name: "yield", value: "372 MPa" }]
+  json.object()
+    .put("heat", heat)
+    .put("number", number)
+    .put("issuer", "North Mill")
+    .put("results", results)
+    .finish()
+}
+
+pub fn Shop.certify(self, plate_id: Str, heat: Str, number: Str) -> Reply {
+  @inspector.post("/plates/{plate_id}/certificates", certificate_json(heat, number))
 }

@@ -2,7 +2,7 @@
 // and each change is synced to disk before its response is sent.
 import server/saved_state { Tx }
 import server/store
-import ./records { Cut, Piece, Plate }
+import ./records { Certificate, Cut, Piece, Plate }
 
 // The sign-in library's role for someone who manages accounts. It allows no work on steel.
 pub const admin_role = 1
@@ -28,6 +28,7 @@ pub type State {
   pub plates: store.Table<Text, Plate> = store.Table(),
   pub pieces: Pieces = store.Table(),
   pub cuts: store.Table<Text, Cut> = store.Table(),
+  pub certificates: store.Table<(Text, Text), Certificate> = store.Table(),  // by plate and id
 }
 
 pub State is store.Tables
@@ -44,7 +45,7 @@ pub State is saved_state.Stored {
   // This runs after every change. If a rule is broken, nothing is saved.
   fn rules(before: State, after: State, edit tx: Tx) {
     // A new table won't compile until it's listed here. Give it rules.
-    State { people, plates, pieces, cuts } = after
+    State { people, plates, pieces, cuts, certificates } = after
 
     // Who may do what.
 
@@ -60,6 +61,17 @@ pub State is saved_state.Stored {
     cuts_by_job = cuts.all_changes(before.cuts, (_, _, _) => is_operator)
     kept_cuts_by_job = tx.keeps_rule("only an operator records a cut", cuts_by_job)
     proved require kept_cuts_by_job
+
+    is_inspector = before.has_job(tx.user_id, :inspector)
+    certificates_by_job = certificates.all_changes(before.certificates, ((plate_id, _), _, _) => {
+      is_inspector or (is_clerk and not before.plates.has(plate_id))
+    })
+
+    kept_certificates_by_job = tx.keeps_rule(
+      "only an inspector changes a registered plate's certificates",
+      certificates_by_job,
+    )
+    proved require kept_certificates_by_job
 
     // Nothing that was recorded is lost.
 
@@ -78,6 +90,11 @@ pub State is saved_state.Stored {
     cuts_stay = cuts.all_old_rows(before.cuts, _ => false)
     kept_cuts_stay = tx.keeps_rule("a cut is never removed or rewritten", cuts_stay)
     proved require kept_cuts_stay
+
+    certificates_stay = certificates.all_old_rows(before.certificates, _ => false)
+    kept_certificates_stay =
+      tx.keeps_rule("a certificate is never removed or rewritten", certificates_stay)
+    proved require kept_certificates_stay
 
     // No piece is cut twice.
 
@@ -138,6 +155,19 @@ pub State is saved_state.Stored {
     kept_same_plate =
       tx.keeps_rule("a piece comes with its cut, and belongs to its parent's plate", same_plate)
     proved require kept_same_plate
+
+    // No piece carries a certificate for another heat.
+
+    heats_match = certificates.all_changes(
+      before.certificates,
+      ((plate_id, _), _, new_certificate) => {
+        certificate = new_certificate else return true
+        plates.get(plate_id)?.heat == certificate.heat
+      },
+    )
+
+    kept_heats_match = tx.keeps_rule("a certificate is for its plate's heat", heats_match)
+    proved require kept_heats_match
   }
 }
 

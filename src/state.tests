@@ -131,3 +131,39 @@ test "steel can't be moved or swapped between plates" {
   expect rule_broken_by_filing("q", "p")
     == "a piece comes with its cut, and belongs to its parent's plate"
 }
+
+fn add_certificate(edit state: State, plate_id: Str, heat: records.Heat) {
+  results: records.TestResults = [records.TestResult { name: "yield", value: "372 MPa" }]
+  state.certificates.put((plate_id, "m"), Certificate {
+    heat,
+    number: "1",
+    issuer: "mill",
+    results,
+    attached: stamp(),
+  })
+}
+
+test "a clerk attaches a certificate only as a plate arrives" {
+  expect broken_rule(one_plate(), "clerk", state => {
+    add_plate(edit state, "q", 5)
+    add_certificate(edit state, "q", "H1")
+  }) == ""
+
+  expect broken_rule(one_plate(), "inspector", state => add_certificate(edit state, "p", "H1"))
+    == ""
+  expect broken_rule(
+    one_plate(),
+    each("clerk", "operator"),
+    state => add_certificate(edit state, "p", "H1"),
+  ) == "only an inspector changes a registered plate's certificates"
+}
+
+test "a certificate is for its plate's heat, and is never removed" {
+  var before = one_plate()
+  expect broken_rule(before, "all", state => add_certificate(edit state, "p", "H2"))
+    == "a certificate is for its plate's heat"
+
+  add_certificate(edit before, "p", "H1")
+  expect broken_rule(before, "all", state => state.certificates.remove(("p", "m")))
+    == "a certificate is never removed or rewritten"
+}

@@ -1,8 +1,10 @@
 // Looking up a piece, and following it back to its plate.
 import error
+import format
 import json { Json }
 import server/http { Request, SignedIn }
 import server/verbs { Verbs }
+import ./certificates { CertificateReply }
 import ./replies { PieceReply, StampReply }
 import ./state { database, State }
 
@@ -11,18 +13,31 @@ pub fn add_routes(edit router: http.Router<Text>) {
   router.read("GET /pieces/:id/trace", trace_piece)
 }
 
-fn show(_: SignedIn<Text>, request: Request, id: Str) -> PieceReply {
-  database.read(request, state => replies.piece(state, id, error.found(state.pieces.get(id))))
+data CertifiedPiece is Json { piece: format.Flat<PieceReply>, certificates: List<CertificateReply> }
+
+fn show(_: SignedIn<Text>, request: Request, id: Str) -> CertifiedPiece {
+  database.read(request, state => certified_piece(state, id))
+}
+
+fn certified_piece(state: State, id: Str) -> CertifiedPiece {
+  stored = error.found(state.pieces.get(id))
+  CertifiedPiece {
+    piece: format.Flat(replies.piece(state, id, stored)),
+    certificates: certificates.carried_by(state, stored.plate_id),
+  }
 }
 
 // A piece, and the entry that made it, which is a cut or the plate's registration.
 data Step is Json { piece: PieceReply, recorded: StampReply }
-data TraceReply is Json { lineage: List<Step> }
+data TraceReply is Json { lineage: List<Step>, certificates: List<CertificateReply> }
 
 fn trace_piece(_: SignedIn<Text>, request: Request, id: Str) -> TraceReply {
   database.read(request, state => {
-    if not state.pieces.has(id) { fail error.not_found() }
-    TraceReply { lineage: lineage(state, id) }
+    piece = error.found(state.pieces.get(id))
+    TraceReply {
+      lineage: lineage(state, id),
+      certificates: certificates.carried_by(state, piece.plate_id),
+    }
   })
 }
 

@@ -1,0 +1,89 @@
+// Mill certificates. They're stored once, under the plate, and its descendants read them from
+// there.
+import error
+import json { Json }
+import server/http { Created, Reply, Request, Response, SignedIn }
+import server/saved_state { Tx }
+import server/verbs { Verbs }
+import ./access
+import ./records { Certificate, Line, Stamp, TestResult, TestResults, TypedHeat, heat_of }
+import ./replies { StampReply }
+import ./state { database, State }
+
+pub fn add_routes(edit router: http.Router<Text>) {
+  router.write("POST /plates/:id/certificates", attach)
+}
+
+// A piece is shown with all of its certificates, so this bounds the reply.
+const max_per_plate = 200
+
+// `heat` is copied from the paper, so that a certificate can't be attached to the wrong steel.
+pub data NewCertificate is Json {
+  heat: TypedHeat,
+  number: Line,
+  issuer: Line,
+  results: TestResults,
+}
+
+fn attach(caller: SignedIn<Text>, request: Request, id: Str, new: NewCertificate) -> Response {
+  database.write(request, caller, (state, tx) => {
+    attached = access.stamp_as(state, tx, :inspector)
+    certificate_id = add(edit state, edit tx, id, new, attached)
+    stored = state.certificates.get((id, certificate_id)) else panic("it was just added")
+    Created(reply(certificate_id, stored)).respond()
+  })
+}
+
+// Returns the new certificate's id.
+pub fn add(
+  edit state: State,
+  edit tx: Tx,
+  plate_id: Str,
+  new: NewCertificate,
+  attached: Stamp,
+) -> Text {
+  plate = error.found(state.plates.get(plate_id))
+  heat = heat_of(new.heat)
+  if heat != plate.heat {
+    fail error.new(422, "the certificate is for another heat than the plate's", code: "wrong_heat")
+  }
+
+  if state.certificates.count_under(plate_id) >= max_per_plate {
+    fail error.conflict(
+      "a plate has at most {max_per_plate} certificates",
+      code: "too_many_certificates",
+    )
+  }
+
+  id = tx.new_id()
+  certificate = Certificate {
+    heat,
+    number: new.number,
+    issuer: new.issuer,
+    results: new.results,
+    attached,
+  }
+
+  state.certificates.insert((plate_id, id), certificate)
+  id
+}
+
+pub data CertificateReply is Json {
+  id: Text,
+  heat: Text,
+  number: Text,
+  issuer: Text,
+  results: List<TestResult>,
+  attached: StampReply,
+}
+
+fn reply(id: Str, stored: Certificate) -> CertificateReply {
+  Certificate { heat, number, issuer, results, attached } = stored
+  CertificateReply { id, heat, number, issuer, results, attached: replies.stamp(attached) }
+}
+
+// Returns the certificates that a plate and all of its descendants carry, oldest first.
+pub fn carried_by(state: State, plate_id: Str) -> List<CertificateReply> {
+  rows = state.certificates.all().under(plate_id).to_list()
+  rows.map((((_, id), stored)) => reply(id, stored))
+}

@@ -1,0 +1,63 @@
+import server/scenarios { stored_rows }
+import ./shop { certificate_json, is_error, with_shop }
+
+test "every descendant carries certificates that were attached before or after it was cut"
+    with scenarios {
+  with_shop(shop => {
+    arrival = "\{\"heat\":\"H1\",\"weight_kg\":10,\"certificate\":{certificate_json("h1", "MC-1")}}"
+    plate = shop.clerk.post("/plates", arrival).text_at("id")
+    same_heat = shop.plate("H1", "10")
+    remnant = shop.cut(plate, "remnant 6, part 4").text_at("pieces.0.id")
+    scrap = shop.cut(remnant, "scrap 6").text_at("pieces.0.id")
+    expect shop.certify(plate, "H1", "MC-2").status() == 201
+
+    for path in [
+      "/plates/{plate}",
+      "/pieces/{plate}",
+      "/pieces/{remnant}",
+      "/pieces/{scrap}",
+      "/pieces/{scrap}/trace",
+    ] {
+      shown = shop.operator.get(path)
+      expect shown.int_at("certificates.size") == 2
+      expect shown.text_at("certificates.0.number") == "MC-1"
+      expect shown.text_at("certificates.0.attached.by") == "cleo"
+      expect shown.text_at("certificates.1.number") == "MC-2"
+      expect shown.text_at("certificates.1.issuer") == "North Mill"
+      expect shown.json_at("certificates.1.results") == `[{"name":"yield","value":"372 MPa"}]`
+    }
+
+    expect shop.operator.get("/pieces/{same_heat}").int_at("certificates.size") == 0
+  })
+}
+
+test "a certificate for another heat is refused" with scenarios {
+  with_shop(shop => {
+    arrival = "\{\"heat\":\"H1\",\"weight_kg\":10,\"certificate\":{certificate_json("H2", "MC-1")}}"
+    expect is_error(shop.clerk.post("/plates", arrival), 422, "wrong_heat")
+    expect stored_rows("plates").is_empty()
+    expect is_error(shop.certify(shop.plate("H1", "10"), "H2", "MC-1"), 422, "wrong_heat")
+  })
+}
+
+test "only an inspector attaches a certificate later, and only to a plate" with scenarios {
+  with_shop(shop => {
+    plate = shop.plate("H1", "10")
+    for person in [shop.admin, shop.clerk, shop.operator] {
+      expect person.post("/plates/{plate}/certificates", certificate_json("H1", "MC-1")).status()
+        == 403
+    }
+
+    part = shop.cut(plate, "part 10").text_at("pieces.0.id")
+    expect shop.certify(part, "H1", "MC-1").status() == 404
+    expect shop.certify(plate, "H1", " ").status() == 400
+  })
+}
+
+test "a plate has at most 200 certificates" with scenarios {
+  with_shop(shop => {
+    plate = shop.plate("H1", "10")
+    for i in 0..200 { expect shop.certify(plate, "H1", "MC-{i}").status() == 201 }
+    expect is_error(shop.certify(plate, "H1", "MC-200"), 409, "too_many_certificates")
+  })
+}
