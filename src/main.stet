@@ -13,6 +13,7 @@ import ./certificates
 import ./cuts
 import ./people
 import ./plates
+import ./search
 import ./state { admin_role, database }
 import ./tracing
 
@@ -22,6 +23,7 @@ fn add_routes(edit router: http.Router<Text>) {
   cuts.add_routes(edit router)
   certificates.add_routes(edit router)
   tracing.add_routes(edit router)
+  search.add_routes(edit router)
   router.health("/healthz", () => true)
 }
 

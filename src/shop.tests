@@ -78,3 +78,19 @@ pub fn certificate_json(heat: Str, number: Str) -> Text {
 pub fn Shop.certify(self, plate_id: Str, heat: Str, number: Str) -> Reply {
   @inspector.post("/plates/{plate_id}/certificates", certificate_json(heat, number))
 }
+
+// The ids of the pieces in a cut or a page.
+pub fn ids_in(reply: Reply) -> List<Text> {
+  List.filled_by(reply.int_at("pieces.size"), i => reply.text_at("pieces.{i}.id"))
+}
+
+// Follows a list's cursors to its end, and returns the ids. The path must have a query.
+pub fn all_pages(client: TestClient, path: Str) -> List<Text> {
+  var page = client.get(path), ids = ids_in(page)
+  while page.json_at("next") != "null" {
+    page = client.get("{path}&after={page.text_at("next")}")
+    ids.append(ids_in(page))
+  }
+
+  ids
+}

@@ -12,6 +12,12 @@ pub type Job = clerk | operator | inspector
 
 pub data Person { name: Text, jobs: List<Job> }
 
+pub data PlateIndexes { heat: store.Index<Text> }
+
+pub PlateIndexes is store.Indexes<Text, Plate> {
+  fn add_keys(edit self, _id: Text, plate: Plate) { @heat.add(plate.heat) }
+}
+
 pub data PieceIndexes { plate_id: store.Index<Text>, made_by: store.Index<Text> }
 
 pub PieceIndexes is store.Indexes<Text, Piece> {
@@ -25,7 +31,7 @@ pub type Pieces = store.Table<Text, Piece, store.InMemory, PieceIndexes>
 
 pub type State {
   pub people: store.Table<Text, Person> = store.Table(),  // by account id
-  pub plates: store.Table<Text, Plate> = store.Table(),
+  pub plates: store.Table<Text, Plate, store.InMemory, PlateIndexes> = store.Table(),
   pub pieces: Pieces = store.Table(),
   pub cuts: store.Table<Text, Cut> = store.Table(),
   pub certificates: store.Table<(Text, Text), Certificate> = store.Table(),  // by plate and id

@@ -1,0 +1,35 @@
+import server/scenarios
+import ./shop { ids_in, all_pages, with_shop }
+
+test "a search finds every piece of a heat and no other, whatever the page size" with scenarios {
+  with_shop(shop => {
+    (first, other, second) = (shop.plate("H1", "9"), shop.plate("H10", "9"), shop.plate("h1", "9"))
+
+    // The later plate is cut first, so its pieces are older than the first plate's.
+    of_second = ids_in(shop.cut(second, "part 8, scrap 1"))
+    of_first = ids_in(shop.cut(first, "remnant 5, part 4"))
+    of_remnant = ids_in(shop.cut(of_first[0], "part 3, remnant 2"))
+    of_other = ids_in(shop.cut(other, "part 9"))
+
+    family = [first] + of_first + of_remnant
+    for limit in 1..=9 {
+      expect all_pages(shop.inspector, "/pieces?heat=h1&limit={limit}")
+        == family + [second] + of_second
+      expect all_pages(shop.inspector, "/plates/{first}/pieces?limit={limit}") == family
+    }
+
+    expect all_pages(shop.inspector, "/pieces?heat=H10") == [other] + of_other
+    expect shop.inspector.get("/pieces?heat=H").body == `{"pieces":[],"next":null}`
+    expect shop.inspector.get("/pieces?heat=H10&limit=2").json_at("next") == "null"
+  })
+}
+
+test "a search that can't be right is refused, and doesn't just find nothing" with scenarios {
+  with_shop(shop => {
+    for query in ["", "heat=", "heat=H1%20", "heat=H1&after=nothing", "heat=H1&limit=0"] {
+      expect shop.inspector.get("/pieces?{query}").status() == 400
+    }
+
+    expect shop.inspector.get("/plates/nothing/pieces").status() == 404
+  })
+}
