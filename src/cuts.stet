@@ -4,13 +4,14 @@ import json { Json }
 import server/http { Created, Reply, Request, Response, SignedIn }
 import server/saved_state { Tx }
 import server/verbs { Verbs }
-import ./access
-import ./records { Cut, Kg, Kind, Label, Piece, Weight }
-import ./replies { PieceReply, StampReply }
+import ./access { Why }
+import ./records { Correction, Cut, Kg, Kind, Label, Piece, Weight }
+import ./replies { CorrectionReply, PieceReply, StampReply }
 import ./state { database, grams_added_by, State }
 
 pub fn add_routes(edit router: http.Router<Text>) {
   router.read("GET /cuts/:id", show)
+  router.write("POST /cuts/:id/void", void)
 
   // A sheet may be nested with thousands of small parts.
   router.with(http.Options { max_body: 2_000_000, cpu: 2s }, group => {
@@ -43,6 +44,7 @@ fn check_cut(parent: Piece, outputs: Outputs) {
   match parent.status {
     :uncut => {}
     :cut(_) => fail error.conflict("this piece has already been cut", code: "already_cut")
+    :voided => fail error.conflict("this piece was entered by mistake", code: "voided")
   }
 
   if parent.kind is :part | :scrap {
@@ -82,6 +84,59 @@ fn add_cut(edit state: State, edit tx: Tx, parent_id: Str, outputs: Outputs) -> 
   cut_id
 }
 
+fn void(caller: SignedIn<Text>, request: Request, id: Str, why: Why) -> Response {
+  database.write(request, caller, (state, tx) => {
+    voided = access.correction(state, tx, why.reason)
+    void_cut(edit state, id, voided)
+    http.json_of(200, cut_reply(state, id))
+  })
+}
+
+// Voids the cut and its pieces, and frees its parent.
+fn void_cut(edit state: State, id: Str, voided: Correction) {
+  cut = error.found(state.cuts.get(id))
+  if cut.voided is not none {
+    fail error.conflict("this cut is already void", code: "voided")
+  }
+
+  weight = void_pieces_of(edit state, id)
+  parent = state.pieces.get(cut.parent_id) else panic("a cut's parent is never removed")
+  if parent.status != :cut(id) { panic("a cut in force holds its parent") }
+  if weight != parent.weight { panic("a cut's pieces weigh what its parent did") }
+
+  state.pieces.put(cut.parent_id, Piece { ..parent, status: :uncut })
+  state.cuts.put(id, Cut { ..cut, voided })
+}
+
+// Returns their total weight.
+fn void_pieces_of(edit state: State, cut_id: Str) -> Kg {
+  var total: Kg = 0
+  spec start = state.pieces
+  for id in state.pieces.all_with_key(it => it.made_by, cut_id).keys() {
+    invariant state.pieces.sum_change(start, piece => piece.uncut_grams()) == some(-total.units)
+    invariant every key: Text {
+      state.pieces.row(key) == start.row(key)
+        or (start.row(key) is some(was)
+          and was.made_by == cut_id
+          and was.status is :uncut
+          and state.pieces.row(key) == Piece { ..was, status: :voided })
+    }
+
+    piece = state.pieces.get(id) else panic("the index has just listed it")
+    if piece.status is not :uncut {
+      fail error.conflict(
+        "one of its pieces was cut again, so void that cut first",
+        code: "has_later_cuts",
+      )
+    }
+
+    total += piece.weight
+    state.pieces.put(id, Piece { ..piece, status: :voided })
+  }
+
+  total
+}
+
 fn show(_: SignedIn<Text>, request: Request, id: Str) -> CutReply {
   database.read(request, state => cut_reply(state, id))
 }
@@ -91,6 +146,7 @@ data CutReply is Json {
   parent_id: Text,
   weight_kg: Kg,
   recorded: StampReply,
+  voided: CorrectionReply?,
   pieces: List<PieceReply>,
 }
 
@@ -102,6 +158,7 @@ fn cut_reply(state: State, id: Str) -> CutReply {
     parent_id: cut.parent_id,
     weight_kg: cut.weight,
     recorded: replies.stamp(cut.recorded),
+    voided: cut.voided.map(voided => replies.correction(voided)),
     pieces: made.map(((piece_id, piece)) => replies.piece(state, piece_id, piece)),
   }
 }

@@ -22,13 +22,16 @@ pub fn heat_of(typed: TypedHeat) -> Heat { typed.upper_ascii() }
 // Who made an entry, and when.
 pub data Stamp { user_id: Text, name: Text, at: Moment }
 
+// An entry that undoes or amends another, which is kept beside it.
+pub data Correction { reason: Line, made: Stamp }
+
 // What all of a plate's pieces share. The plate itself is also a Piece, under the same id.
 pub data Plate { heat: Heat, weight: Weight, registered: Stamp }
 
 pub type Kind = plate | part | remnant | scrap
 
-// `cut` has the id of the cut that used the piece up.
-pub type Status = uncut | cut(Text)
+// `cut` has the id of the cut that used the piece up. A voided piece was entered by mistake.
+pub type Status = uncut | cut(Text) | voided
 
 // A piece names its plate and holds no copy of the plate's details, so it can't fall behind them.
 pub data Piece {
@@ -50,7 +53,7 @@ pub fn Piece.uncut_grams(self) -> Int {
 }
 
 // `weight` is the parent's.
-pub data Cut { parent_id: Text, weight: Weight, recorded: Stamp }
+pub data Cut { parent_id: Text, weight: Weight, recorded: Stamp, voided: Correction? = none }
 
 // A line of a certificate as it's printed, such as "yield" and "372 MPa".
 pub data TestResult is Json { name: Line, value: Line }

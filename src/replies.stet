@@ -1,13 +1,19 @@
 // The parts of a reply that several routes share.
 import json { Json }
-import ./records { Kg, Kind, Piece, Stamp }
+import ./records { Correction, Kg, Kind, Piece, Stamp }
 import ./state { State }
 
 pub data StampReply is Json { by: Text, at: Moment }
 
 pub fn stamp(stored: Stamp) -> StampReply { StampReply { by: stored.name, at: stored.at } }
 
-pub type StatusReply = uncut | cut
+pub data CorrectionReply is Json { reason: Text, by: Text, at: Moment }
+
+pub fn correction(stored: Correction) -> CorrectionReply {
+  CorrectionReply { reason: stored.reason, by: stored.made.name, at: stored.made.at }
+}
+
+pub type StatusReply = uncut | cut | voided
 
 pub data PieceReply is Json {
   id: Text,
@@ -32,6 +38,7 @@ pub fn piece(state: State, id: Str, stored: Piece) -> PieceReply {
     status: match stored.status {
       :uncut => :uncut
       :cut(_) => :cut
+      :voided => :voided
     },
     made_by_cut: stored.made_by,
     used_by_cut: if stored.status is :cut(cut_id) { cut_id } else { none },

@@ -94,3 +94,7 @@ pub fn all_pages(client: TestClient, path: Str) -> List<Text> {
 
   ids
 }
+
+pub const why = `{"reason":"a mistake"}`
+
+pub fn Shop.void_cut(self, id: Str) -> Reply { @inspector.post("/cuts/{id}/void", why) }

@@ -58,17 +58,24 @@ pub State is saved_state.Stored {
     by_admin = people.all_changes(before.people, (_, _, _) => tx.role >= admin_role)
     tx.guard_rule("only an admin gives out jobs", by_admin)
 
+    is_operator = before.has_job(tx.user_id, :operator)
+    is_inspector = before.has_job(tx.user_id, :inspector)
     is_clerk = before.has_job(tx.user_id, :clerk)
+
     plates_by_job = plates.all_changes(before.plates, (_, _, _) => is_clerk)
     kept_plates_by_job = tx.keeps_rule("only a clerk registers a plate", plates_by_job)
     proved require kept_plates_by_job
 
-    is_operator = before.has_job(tx.user_id, :operator)
-    cuts_by_job = cuts.all_changes(before.cuts, (_, _, _) => is_operator)
-    kept_cuts_by_job = tx.keeps_rule("only an operator records a cut", cuts_by_job)
+    cuts_by_job = cuts.all_changes(before.cuts, (_, old_cut, _) => if old_cut is none {
+      is_operator
+    } else {
+      is_inspector
+    })
+
+    kept_cuts_by_job =
+      tx.keeps_rule("an operator records a cut, and an inspector voids it", cuts_by_job)
     proved require kept_cuts_by_job
 
-    is_inspector = before.has_job(tx.user_id, :inspector)
     certificates_by_job = certificates.all_changes(before.certificates, ((plate_id, _), _, _) => {
       is_inspector or (is_clerk and not before.plates.has(plate_id))
     })
@@ -93,7 +100,11 @@ pub State is saved_state.Stored {
     kept_pieces_stay = tx.keeps_rule("a piece is never removed or rewritten", pieces_stay)
     proved require kept_pieces_stay
 
-    cuts_stay = cuts.all_old_rows(before.cuts, _ => false)
+    cuts_stay = cuts.all_changes(before.cuts, (_, old_cut, new_cut) => {
+      was = old_cut else return true
+      was.voided is none and new_cut is some(cut) and cut == Cut { ..was, voided: cut.voided }
+    })
+
     kept_cuts_stay = tx.keeps_rule("a cut is never removed or rewritten", cuts_stay)
     proved require kept_cuts_stay
 
@@ -117,9 +128,25 @@ pub State is saved_state.Stored {
       tx.keeps_rule("a cut uses up the whole of an uncut plate or remnant", uses_up_parent)
     proved require kept_uses_up_parent
 
-    stays_used = pieces.all_old_rows(before.pieces, piece => piece.status is :uncut)
-    kept_stays_used = tx.keeps_rule("a piece that was cut stays used up", stays_used)
-    proved require kept_stays_used
+    follows_cuts = pieces.all_changes(before.pieces, (id, old_piece, new_piece) => {
+      (some(was), some(piece)) = (old_piece, new_piece) else return true
+      match (was.status, piece.status) {
+        (:uncut, :cut(cut_id)) => cuts.get(cut_id)?.parent_id == id
+        (:cut(cut_id), :uncut) => after.is_cut_void(cut_id)
+        (:uncut, :voided) => piece.made_by is some(cut_id) and after.is_cut_void(cut_id)
+        (old_status, new_status) => old_status == new_status
+      }
+    })
+
+    kept_follows_cuts = tx.keeps_rule("a piece's status follows its cuts", follows_cuts)
+    proved require kept_follows_cuts
+
+    voids_pieces = cuts.all_changes(before.cuts, (id, _, _) => {
+      not after.is_cut_void(id)
+        or pieces.all_with_key(it => it.made_by, id).values().all(piece => piece.status is :voided)
+    })
+
+    tx.guard_rule("a void cut's pieces are all void", voids_pieces)
 
     // No steel appears or vanishes.
 
@@ -175,6 +202,10 @@ pub State is saved_state.Stored {
     kept_heats_match = tx.keeps_rule("a certificate is for its plate's heat", heats_match)
     proved require kept_heats_match
   }
+}
+
+fn State.is_cut_void(self, id: Str) -> Bool {
+  @cuts.get(id) is some(cut) and cut.voided is not none
 }
 
 fn State.has_job(self, user_id: Str, job: Job) -> Bool {

@@ -84,7 +84,7 @@ fn one_cut() -> State {
 test "only an operator records a cut, and it's never removed" {
   expect broken_rule(one_plate(), "operator", state => add_cut(edit state, "c")) == ""
   expect broken_rule(one_plate(), each("clerk", "inspector"), state => add_cut(edit state, "c"))
-    == "only an operator records a cut"
+    == "an operator records a cut, and an inspector voids it"
   expect broken_rule(one_cut(), "all", state => state.cuts.remove("c"))
     == "a cut is never removed or rewritten"
 }
@@ -98,8 +98,13 @@ test "no piece is cut twice" {
     add_cut(edit state, "d")
   }) == uses_up
 
+  expect broken_rule(
+    one_cut(),
+    "all",
+    state => set_status(edit state, "c1", each(:voided, :cut("c"), :cut("nothing"))),
+  ) == "a piece's status follows its cuts"
   expect broken_rule(one_cut(), "all", state => set_status(edit state, "p", :uncut))
-    == "a piece that was cut stays used up"
+    == "a piece's status follows its cuts"
 }
 
 test "no steel appears or vanishes" {
@@ -108,8 +113,11 @@ test "no steel appears or vanishes" {
     add_output(edit state, "c2", "c", each(3.999, 4.001))
   }) == "a cut's pieces add up to its weight"
 
-  expect broken_rule(one_cut(), "all", state => set_status(edit state, "c1", :cut("nothing")))
-    == "the uncut pieces add up to the plates' weight"
+  expect broken_rule(one_cut(), "all", state => state.plates.put("q", Plate {
+    heat: "H1",
+    weight: 1,
+    registered: stamp(),
+  })) == "the uncut pieces add up to the plates' weight"
 }
 
 // Cuts two plates alike, and then files the first pieces of each cut under the given plates.
@@ -166,4 +174,27 @@ test "a certificate is for its plate's heat, and is never removed" {
   add_certificate(edit before, "p", "H1")
   expect broken_rule(before, "all", state => state.certificates.remove(("p", "m")))
     == "a certificate is never removed or rewritten"
+}
+
+fn mistake() -> records.Correction { records.Correction { reason: "a mistake", made: stamp() } }
+
+fn void_cut(edit state: State, piece_ids: [Str]) {
+  expect state.cuts.update("c", cut => { cut.voided = mistake() })
+  set_status(edit state, "p", :uncut)
+  for id in piece_ids { set_status(edit state, id, :voided) }
+}
+
+test "an inspector voids the whole of a cut, for good" {
+  var before = one_cut()
+  expect broken_rule(before, "inspector", state => void_cut(edit state, ["c1", "c2"])) == ""
+  expect broken_rule(before, "operator", state => void_cut(edit state, ["c1", "c2"]))
+    == "an operator records a cut, and an inspector voids it"
+  expect broken_rule(before, "all", state => void_cut(edit state, ["c1"]))
+    == "a void cut's pieces are all void"
+
+  void_cut(edit before, ["c1", "c2"])
+  expect broken_rule(before, "all", state => add_cut(edit state, "c"))
+    == "a cut is never removed or rewritten"
+  expect broken_rule(before, "all", state => set_status(edit state, "c1", :uncut))
+    == "a piece's status follows its cuts"
 }
