@@ -5,16 +5,17 @@ import json { Json }
 import server/http { Created, Reply, Request, Response, SignedIn }
 import server/saved_state { Tx }
 import server/verbs { Verbs }
-import ./access
+import ./access { Why }
 import ./records { Certificate, Line, Stamp, TestResult, TestResults, TypedHeat, heat_of }
-import ./replies { StampReply }
+import ./replies { CorrectionReply, StampReply }
 import ./state { database, State }
 
 pub fn add_routes(edit router: http.Router<Text>) {
   router.write("POST /plates/:id/certificates", attach)
+  router.write("POST /plates/:id/certificates/:certificate_id/withdraw", withdraw)
 }
 
-// A piece is shown with all of its certificates, so this bounds the reply.
+// A plate is shown with all of its certificates, even withdrawn ones, so this bounds the reply.
 const max_per_plate = 200
 
 // `heat` is copied from the paper, so that a certificate can't be attached to the wrong steel.
@@ -68,6 +69,26 @@ pub fn add(
   id
 }
 
+fn withdraw(
+  caller: SignedIn<Text>,
+  request: Request,
+  id: Str,
+  certificate_id: Str,
+  why: Why,
+) -> Response {
+  database.write(request, caller, (state, tx) => {
+    withdrawn = access.correction(state, tx, why.reason)
+    var certificate = error.found(state.certificates.get((id, certificate_id)))
+    if certificate.withdrawn is not none {
+      fail error.conflict("this certificate is already withdrawn", code: "withdrawn")
+    }
+
+    certificate.withdrawn = withdrawn
+    state.certificates.put((id, certificate_id), certificate)
+    http.json_of(200, reply(certificate_id, certificate))
+  })
+}
+
 pub data CertificateReply is Json {
   id: Text,
   heat: Text,
@@ -75,15 +96,31 @@ pub data CertificateReply is Json {
   issuer: Text,
   results: List<TestResult>,
   attached: StampReply,
+  withdrawn: CorrectionReply?,
 }
 
 fn reply(id: Str, stored: Certificate) -> CertificateReply {
-  Certificate { heat, number, issuer, results, attached } = stored
-  CertificateReply { id, heat, number, issuer, results, attached: replies.stamp(attached) }
+  CertificateReply {
+    id,
+    heat: stored.heat,
+    number: stored.number,
+    issuer: stored.issuer,
+    results: stored.results,
+    attached: replies.stamp(stored.attached),
+    withdrawn: stored.withdrawn.map(withdrawn => replies.correction(withdrawn)),
+  }
 }
 
 // Returns the certificates that a plate and all of its descendants carry, oldest first.
 pub fn carried_by(state: State, plate_id: Str) -> List<CertificateReply> {
+  all_of(state, plate_id).filter(certificate => certificate.withdrawn is none)
+}
+
+pub fn withdrawn_from(state: State, plate_id: Str) -> List<CertificateReply> {
+  all_of(state, plate_id).filter(certificate => certificate.withdrawn is not none)
+}
+
+fn all_of(state: State, plate_id: Str) -> List<CertificateReply> {
   rows = state.certificates.all().under(plate_id).to_list()
   rows.map((((_, id), stored)) => reply(id, stored))
 }

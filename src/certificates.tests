@@ -1,5 +1,5 @@
 import server/scenarios { stored_rows }
-import ./shop { certificate_json, is_error, with_shop }
+import ./shop { certificate_json, is_error, why, with_shop }
 
 test "every descendant carries certificates that were attached before or after it was cut"
     with scenarios {
@@ -59,5 +59,26 @@ test "a plate has at most 200 certificates" with scenarios {
     plate = shop.plate("H1", "10")
     for i in 0..200 { expect shop.certify(plate, "H1", "MC-{i}").status() == 201 }
     expect is_error(shop.certify(plate, "H1", "MC-200"), 409, "too_many_certificates")
+  })
+}
+
+test "a withdrawn certificate leaves every piece, and stays on its plate's record" with scenarios {
+  with_shop(shop => {
+    plate = shop.plate("H1", "10")
+    part = shop.cut(plate, "part 10").text_at("pieces.0.id")
+    wrong = shop.certify(plate, "H1", "MC-1").text_at("id")
+    expect shop.certify(plate, "H1", "MC-2").status() == 201
+
+    expect shop.clerk.post("/plates/{plate}/certificates/{wrong}/withdraw", why).status() == 403
+    expect shop.withdraw(shop.plate("H1", "10"), wrong).status() == 404
+    expect shop.withdraw(plate, wrong).text_at("withdrawn.by") == "ines"
+    expect is_error(shop.withdraw(plate, wrong), 409, "withdrawn")
+
+    shown = shop.operator.get("/pieces/{part}")
+    expect shown.int_at("certificates.size") == 1
+      and shown.text_at("certificates.0.number") == "MC-2"
+    record = shop.operator.get("/plates/{plate}")
+    expect record.int_at("withdrawn_certificates.size") == 1
+    expect record.text_at("withdrawn_certificates.0.withdrawn.reason") == "a mistake"
   })
 }

@@ -79,6 +79,7 @@ data PlateReply is Json {
   registered: StampReply,
   balance: Balance,
   certificates: List<CertificateReply>,
+  withdrawn_certificates: List<CertificateReply>,
 }
 
 fn plate_reply(state: State, id: Str) -> PlateReply {
@@ -92,5 +93,6 @@ fn plate_reply(state: State, id: Str) -> PlateReply {
     registered: replies.stamp(plate.registered),
     balance: balance(state, id),
     certificates: certificates.carried_by(state, id),
+    withdrawn_certificates: certificates.withdrawn_from(state, id),
   }
 }

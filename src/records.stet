@@ -65,4 +65,5 @@ pub data Certificate {
   issuer: Line,
   results: TestResults,
   attached: Stamp,
+  withdrawn: Correction? = none,
 }

@@ -98,3 +98,7 @@ pub fn all_pages(client: TestClient, path: Str) -> List<Text> {
 pub const why = `{"reason":"a mistake"}`
 
 pub fn Shop.void_cut(self, id: Str) -> Reply { @inspector.post("/cuts/{id}/void", why) }
+
+pub fn Shop.withdraw(self, plate_id: Str, id: Str) -> Reply {
+  @inspector.post("/plates/{plate_id}/certificates/{id}/withdraw", why)
+}

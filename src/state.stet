@@ -108,7 +108,16 @@ pub State is saved_state.Stored {
     kept_cuts_stay = tx.keeps_rule("a cut is never removed or rewritten", cuts_stay)
     proved require kept_cuts_stay
 
-    certificates_stay = certificates.all_old_rows(before.certificates, _ => false)
+    certificates_stay = certificates.all_changes(
+      before.certificates,
+      (_, old_certificate, new_certificate) => {
+        was = old_certificate else return true
+        was.withdrawn is none
+          and new_certificate is some(certificate)
+          and certificate == Certificate { ..was, withdrawn: certificate.withdrawn }
+      },
+    )
+
     kept_certificates_stay =
       tx.keeps_rule("a certificate is never removed or rewritten", certificates_stay)
     proved require kept_certificates_stay
@@ -195,11 +204,11 @@ pub State is saved_state.Stored {
       before.certificates,
       ((plate_id, _), _, new_certificate) => {
         certificate = new_certificate else return true
-        plates.get(plate_id)?.heat == certificate.heat
+        certificate.withdrawn is not none or plates.get(plate_id)?.heat == certificate.heat
       },
     )
 
-    kept_heats_match = tx.keeps_rule("a certificate is for its plate's heat", heats_match)
+    kept_heats_match = tx.keeps_rule("a certificate in force is for its plate's heat", heats_match)
     proved require kept_heats_match
   }
 }

@@ -169,7 +169,7 @@ test "a clerk attaches a certificate only as a plate arrives" {
 test "a certificate is for its plate's heat, and is never removed" {
   var before = one_plate()
   expect broken_rule(before, "all", state => add_certificate(edit state, "p", "H2"))
-    == "a certificate is for its plate's heat"
+    == "a certificate in force is for its plate's heat"
 
   add_certificate(edit before, "p", "H1")
   expect broken_rule(before, "all", state => state.certificates.remove(("p", "m")))
@@ -197,4 +197,18 @@ test "an inspector voids the whole of a cut, for good" {
     == "a cut is never removed or rewritten"
   expect broken_rule(before, "all", state => set_status(edit state, "c1", :uncut))
     == "a piece's status follows its cuts"
+}
+
+fn withdraw_certificate(edit state: State) {
+  expect state.certificates.update(("p", "m"), certificate => { certificate.withdrawn = mistake() })
+}
+
+test "a certificate is withdrawn for good" {
+  var before = one_plate()
+  add_certificate(edit before, "p", "H1")
+  expect broken_rule(before, "inspector", state => withdraw_certificate(edit state)) == ""
+
+  withdraw_certificate(edit before)
+  expect broken_rule(before, "all", state => add_certificate(edit state, "p", "H1"))
+    == "a certificate is never removed or rewritten"
 }
