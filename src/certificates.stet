@@ -43,7 +43,7 @@ pub fn add(
   new: NewCertificate,
   attached: Stamp,
 ) -> Text {
-  plate = error.found(state.plates.get(plate_id))
+  plate = state.plate_in_force(plate_id)
   heat = heat_of(new.heat)
   if heat != plate.heat {
     fail error.new(422, "the certificate is for another heat than the plate's", code: "wrong_heat")

@@ -1,18 +1,20 @@
-// Registering the plates that arrive.
+// Registering the plates that arrive, and correcting what was registered.
 import error
 import json { Json }
 import server/http { Created, Reply, Request, Response, SignedIn }
 import server/saved_state { Tx }
 import server/verbs { Verbs }
-import ./access
+import ./access { Why }
 import ./certificates { CertificateReply, NewCertificate }
-import ./records { Kg, Label, Piece, Plate, TypedHeat, Weight, heat_of }
-import ./replies { StampReply }
+import ./records { FormerHeat, Kg, Label, Line, Piece, Plate, TypedHeat, Weight, heat_of }
+import ./replies { CorrectionReply, StampReply }
 import ./state { database, State }
 
 pub fn add_routes(edit router: http.Router<Text>) {
   router.write("POST /plates", register)
   router.read("GET /plates/:id", show)
+  router.write("POST /plates/:id/void", void)
+  router.write("POST /plates/:id/heat", correct_heat)
 }
 
 data NewPlate is Json {
@@ -43,6 +45,51 @@ fn add_plate(edit state: State, edit tx: Tx, new: NewPlate) -> Text {
   id
 }
 
+fn void(caller: SignedIn<Text>, request: Request, id: Str, why: Why) -> Response {
+  database.write(request, caller, (state, tx) => {
+    voided = access.correction(state, tx, why.reason)
+    plate = state.plate_in_force(id)
+    whole = state.pieces.get(id) else panic("a plate is also a piece")
+    if whole.made_by is not none or whole.weight != plate.weight {
+      panic("a plate's own piece is the whole plate")
+    }
+
+    if whole.status is not :uncut {
+      fail error.conflict("this plate has been cut, so void that cut first", code: "has_later_cuts")
+    }
+
+    state.plates.put(id, Plate { ..plate, voided })
+    state.pieces.put(id, Piece { ..whole, status: :voided })
+    http.json_of(200, plate_reply(state, id))
+  })
+}
+
+data NewHeat is Json { heat: TypedHeat, reason: Line }
+
+// Pieces read their heat from the plate, so this corrects all of its descendants at once.
+fn correct_heat(caller: SignedIn<Text>, request: Request, id: Str, new: NewHeat) -> Response {
+  database.write(request, caller, (state, tx) => {
+    corrected = access.correction(state, tx, new.reason)
+    var plate = state.plate_in_force(id)
+    heat = heat_of(new.heat)
+    if heat == plate.heat {
+      fail error.conflict("the plate already has that heat", code: "same_heat")
+    }
+
+    if state.has_certificate_in_force(id) {
+      fail error.conflict(
+        "withdraw the certificates for its present heat first",
+        code: "has_certificates",
+      )
+    }
+
+    plate.former_heats.push(FormerHeat { heat: plate.heat, corrected })
+    plate.heat = heat
+    state.plates.put(id, plate)
+    http.json_of(200, plate_reply(state, id))
+  })
+}
+
 fn show(_: SignedIn<Text>, request: Request, id: Str) -> PlateReply {
   database.read(request, state => plate_reply(state, id))
 }
@@ -71,12 +118,16 @@ fn balance(state: State, plate_id: Str) -> Balance {
   totals
 }
 
+data FormerHeatReply is Json { heat: Text, corrected: CorrectionReply }
+
 data PlateReply is Json {
   id: Text,
   heat: Text,
   weight_kg: Kg,
   label: Text,
   registered: StampReply,
+  voided: CorrectionReply?,
+  former_heats: List<FormerHeatReply>,
   balance: Balance,
   certificates: List<CertificateReply>,
   withdrawn_certificates: List<CertificateReply>,
@@ -91,6 +142,11 @@ fn plate_reply(state: State, id: Str) -> PlateReply {
     weight_kg: plate.weight,
     label: whole.label,
     registered: replies.stamp(plate.registered),
+    voided: plate.voided.map(voided => replies.correction(voided)),
+    former_heats: plate.former_heats.map(former => FormerHeatReply {
+      heat: former.heat,
+      corrected: replies.correction(former.corrected),
+    }),
     balance: balance(state, id),
     certificates: certificates.carried_by(state, id),
     withdrawn_certificates: certificates.withdrawn_from(state, id),

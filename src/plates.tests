@@ -1,5 +1,5 @@
 import server/scenarios { anonymous }
-import ./shop { plate_json, with_shop }
+import ./shop { all_pages, is_error, plate_json, why, with_shop }
 
 test "a clerk registers a plate, and anyone who is signed in sees it" with scenarios {
   with_shop(shop => {
@@ -54,5 +54,48 @@ test "a plate shows where its weight has gone" with scenarios {
     _ = shop.cut(remnant, "part 30, remnant 9.5, scrap 0.5")
     expect shop.clerk.get("/plates/{plate}").json_at("balance")
       == `{"uncut_plate_kg":0.000,"parts_kg":89.000,"remnants_kg":9.500,"scrap_kg":1.500}`
+  })
+}
+
+test "a mistaken plate is voided once its cuts are, and then can't be used" with scenarios {
+  with_shop(shop => {
+    plate = shop.plate("H1", "10")
+    cut = shop.cut(plate, "part 10").text_at("id")
+    expect is_error(shop.void_plate(plate), 409, "has_later_cuts")
+    expect shop.void_cut(cut).status() == 200
+    expect shop.clerk.post("/plates/{plate}/void", why).status() == 403
+
+    voided = shop.void_plate(plate)
+    expect voided.text_at("voided.by") == "ines"
+      and voided.json_at("balance.uncut_plate_kg") == "0.000"
+    expect shop.clerk.get("/pieces/{plate}").text_at("status") == "voided"
+    for reply in [
+      shop.void_plate(plate),
+      shop.cut(plate, "part 10"),
+      shop.certify(plate, "H1", "MC-1"),
+      shop.correct_heat(plate, "H2"),
+    ] {
+      expect is_error(reply, 409, "voided")
+    }
+  })
+}
+
+test "a corrected heat reaches every descendant, and the search" with scenarios {
+  with_shop(shop => {
+    plate = shop.plate("H1", "10")
+    part = shop.cut(plate, "part 10").text_at("pieces.0.id")
+    certificate = shop.certify(plate, "H1", "MC-1").text_at("id")
+    expect is_error(shop.correct_heat(plate, "H7"), 409, "has_certificates")
+    expect shop.withdraw(plate, certificate).status() == 200
+    expect is_error(shop.correct_heat(plate, "h1"), 409, "same_heat")
+    expect shop.clerk.post("/plates/{plate}/heat", `{"heat":"H7","reason":"a typo"}`).status()
+      == 403
+
+    corrected = shop.correct_heat(plate, "h7")
+    expect corrected.text_at("former_heats.0.heat") == "H1"
+    expect corrected.text_at("former_heats.0.corrected.reason") == "a typo"
+    expect shop.operator.get("/pieces/{part}").text_at("heat") == "H7"
+    expect all_pages(shop.inspector, "/pieces?heat=H7") == [plate, part]
+    expect all_pages(shop.inspector, "/pieces?heat=H1").is_empty()
   })
 }

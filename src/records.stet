@@ -25,8 +25,21 @@ pub data Stamp { user_id: Text, name: Text, at: Moment }
 // An entry that undoes or amends another, which is kept beside it.
 pub data Correction { reason: Line, made: Stamp }
 
+pub data FormerHeat { heat: Heat, corrected: Correction }
+
 // What all of a plate's pieces share. The plate itself is also a Piece, under the same id.
-pub data Plate { heat: Heat, weight: Weight, registered: Stamp }
+pub data Plate {
+  heat: Heat,
+  weight: Weight,
+  registered: Stamp,
+  former_heats: List<FormerHeat> = [],
+  voided: Correction? = none,
+}
+
+// What a plate adds to the steel that the shop has received.
+pub fn Plate.grams(self) -> Int {
+  if @voided is none { @weight.units } else { 0 }
+}
 
 pub type Kind = plate | part | remnant | scrap
 

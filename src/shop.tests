@@ -102,3 +102,12 @@ pub fn Shop.void_cut(self, id: Str) -> Reply { @inspector.post("/cuts/{id}/void"
 pub fn Shop.withdraw(self, plate_id: Str, id: Str) -> Reply {
   @inspector.post("/plates/{plate_id}/certificates/{id}/withdraw", why)
 }
+
+pub fn Shop.void_plate(self, id: Str) -> Reply { @inspector.post("/plates/{id}/void", why) }
+
+pub fn Shop.correct_heat(self, plate_id: Str, heat: Str) -> Reply {
+  @inspector.post(
+    "/plates/{plate_id}/heat",
+    json.object().put("heat", heat).put("reason", "a typo").finish(),
+  )
+}

@@ -1,5 +1,6 @@
 // The stored data, and the rules that every change to it has to follow. Rows are kept in memory,
 // and each change is synced to disk before its response is sent.
+import error
 import server/saved_state { Tx }
 import server/store
 import ./records { Certificate, Cut, Piece, Plate }
@@ -43,6 +44,16 @@ pub fn State.plate_of(self, piece: Piece) -> Plate {
   @plates.get(piece.plate_id) else panic("a plate is never removed")
 }
 
+// Fails with 404 if there's no such plate, and with 409 if it's void.
+pub fn State.plate_in_force(self, id: Str) -> Plate {
+  plate = error.found(@plates.get(id))
+  if plate.voided is not none {
+    fail error.conflict("this plate was entered by mistake", code: "voided")
+  }
+
+  plate
+}
+
 pub const database = saved_state.Database<State>.new()
 
 pub State is saved_state.Stored {
@@ -62,8 +73,14 @@ pub State is saved_state.Stored {
     is_inspector = before.has_job(tx.user_id, :inspector)
     is_clerk = before.has_job(tx.user_id, :clerk)
 
-    plates_by_job = plates.all_changes(before.plates, (_, _, _) => is_clerk)
-    kept_plates_by_job = tx.keeps_rule("only a clerk registers a plate", plates_by_job)
+    plates_by_job = plates.all_changes(before.plates, (_, old_plate, _) => if old_plate is none {
+      is_clerk
+    } else {
+      is_inspector
+    })
+
+    kept_plates_by_job =
+      tx.keeps_rule("a clerk registers a plate, and an inspector corrects it", plates_by_job)
     proved require kept_plates_by_job
 
     cuts_by_job = cuts.all_changes(before.cuts, (_, old_cut, _) => if old_cut is none {
@@ -88,7 +105,11 @@ pub State is saved_state.Stored {
 
     // Nothing that was recorded is lost.
 
-    plates_stay = plates.all_old_rows(before.plates, _ => false)
+    plates_stay = plates.all_changes(before.plates, (_, old_plate, new_plate) => {
+      was = old_plate else return true
+      was.voided is none and new_plate is some(plate) and is_correction(was, plate)
+    })
+
     kept_plates_stay = tx.keeps_rule("a plate is never removed or rewritten", plates_stay)
     proved require kept_plates_stay
 
@@ -142,7 +163,10 @@ pub State is saved_state.Stored {
       match (was.status, piece.status) {
         (:uncut, :cut(cut_id)) => cuts.get(cut_id)?.parent_id == id
         (:cut(cut_id), :uncut) => after.is_cut_void(cut_id)
-        (:uncut, :voided) => piece.made_by is some(cut_id) and after.is_cut_void(cut_id)
+        (:uncut, :voided) => match piece.made_by {
+          some(cut_id) => after.is_cut_void(cut_id)
+          none => plates.get(id) is some(plate) and plate.voided is not none
+        }
         (old_status, new_status) => old_status == new_status
       }
     })
@@ -168,7 +192,7 @@ pub State is saved_state.Stored {
     proved require kept_cuts_balance
 
     shop_balances = pieces.total_change(before.pieces, piece => piece.uncut_grams())
-      == plates.total_change(before.plates, plate => plate.weight.units)
+      == plates.total_change(before.plates, plate => plate.grams())
     kept_shop_balances =
       tx.keeps_rule("the uncut pieces add up to the plates' weight", shop_balances)
     proved require kept_shop_balances
@@ -180,7 +204,7 @@ pub State is saved_state.Stored {
       amount: piece => piece.uncut_grams(),
       totals: plates,
       totals_before: before.plates,
-      total: plate => plate.weight.units,
+      total: plate => plate.grams(),
     )
     tx.guard_rule("a plate's uncut pieces add up to its weight", plates_balance)
 
@@ -210,7 +234,28 @@ pub State is saved_state.Stored {
 
     kept_heats_match = tx.keeps_rule("a certificate in force is for its plate's heat", heats_match)
     proved require kept_heats_match
+
+    heats_still_match = plates.all_changes(before.plates, (id, old_plate, new_plate) => {
+      (some(was), some(plate)) = (old_plate, new_plate) else return true
+      plate.heat == was.heat or not after.has_certificate_in_force(id)
+    })
+
+    kept_heats_still_match =
+      tx.keeps_rule("a heat isn't corrected under a certificate in force", heats_still_match)
+    proved require kept_heats_still_match
   }
+}
+
+// Whether the plate was only voided, or was given a new heat and keeps the old one on record.
+fn is_correction(was: Plate, plate: Plate) -> Bool {
+  plate == Plate { ..was, voided: plate.voided }
+    or (plate.former_heats.last() is some(former)
+      and former.heat == was.heat
+      and plate == Plate { ..was, heat: plate.heat, former_heats: was.former_heats + [former] })
+}
+
+pub fn State.has_certificate_in_force(self, plate_id: Str) -> Bool {
+  @certificates.all().under(plate_id).values().any(certificate => certificate.withdrawn is none)
 }
 
 fn State.is_cut_void(self, id: Str) -> Bool {

@@ -43,7 +43,7 @@ test "only a clerk registers a plate" {
     one_plate(),
     each("operator", "inspector", ""),
     state => add_plate(edit state, "q", 5),
-  ) == "only a clerk registers a plate"
+  ) == "a clerk registers a plate, and an inspector corrects it"
 }
 
 test "plates and pieces are never removed or rewritten" {
@@ -211,4 +211,40 @@ test "a certificate is withdrawn for good" {
   withdraw_certificate(edit before)
   expect broken_rule(before, "all", state => add_certificate(edit state, "p", "H1"))
     == "a certificate is never removed or rewritten"
+}
+
+fn void_plate(edit state: State) {
+  expect state.plates.update("p", plate => { plate.voided = mistake() })
+}
+
+test "a plate is voided only while it's whole" {
+  expect broken_rule(one_plate(), "inspector", state => {
+    void_plate(edit state)
+    set_status(edit state, "p", :voided)
+  }) == ""
+
+  expect broken_rule(one_plate(), "all", state => set_status(edit state, "p", :voided))
+    == "a piece's status follows its cuts"
+  expect broken_rule(one_cut(), "all", state => void_plate(edit state))
+    == "the uncut pieces add up to the plates' weight"
+}
+
+fn correct_heat(edit state: State, former: records.Heat = "H1") {
+  expect state.plates.update("p", plate => {
+    plate.former_heats.push(records.FormerHeat { heat: former, corrected: mistake() })
+    plate.heat = "H2"
+  })
+}
+
+test "an inspector corrects a heat, on the record and once its certificates are withdrawn" {
+  var before = one_plate()
+  expect broken_rule(before, "inspector", state => correct_heat(edit state)) == ""
+  expect broken_rule(before, "clerk", state => correct_heat(edit state))
+    == "a clerk registers a plate, and an inspector corrects it"
+  expect broken_rule(before, "all", state => correct_heat(edit state, "H0"))
+    == "a plate is never removed or rewritten"
+
+  add_certificate(edit before, "p", "H1")
+  expect broken_rule(before, "all", state => correct_heat(edit state))
+    == "a heat isn't corrected under a certificate in force"
 }
