@@ -113,7 +113,17 @@ fn reply(id: Str, stored: Certificate) -> CertificateReply {
 
 // Returns the certificates that a plate and all of its descendants carry, oldest first.
 pub fn carried_by(state: State, plate_id: Str) -> List<CertificateReply> {
+  claim every id: Text {
+    if is_in_force(state, plate_id, id) { result.any(shown => shown.id == id) }
+  }
+
+  claim every shown in result { is_in_force(state, plate_id, shown.id) }
+
   all_of(state, plate_id).filter(certificate => certificate.withdrawn is none)
+}
+
+pub spec fn is_in_force(state: State, plate_id: Text, id: Text) -> Bool {
+  state.certificates.row((plate_id, id)) is some(certificate) and certificate.withdrawn is none
 }
 
 pub fn withdrawn_from(state: State, plate_id: Str) -> List<CertificateReply> {
@@ -121,6 +131,15 @@ pub fn withdrawn_from(state: State, plate_id: Str) -> List<CertificateReply> {
 }
 
 fn all_of(state: State, plate_id: Str) -> List<CertificateReply> {
+  claim every id: Text {
+    if state.certificates.row((plate_id, id)) is not none { result.any(shown => shown.id == id) }
+  }
+
+  claim every shown in result {
+    state.certificates.row((plate_id, shown.id)) is some(stored)
+      and (stored.withdrawn is none) == (shown.withdrawn is none)
+  }
+
   rows = state.certificates.all().under(plate_id).to_list()
   rows.map((((_, id), stored)) => reply(id, stored))
 }

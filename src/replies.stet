@@ -28,6 +28,8 @@ pub data PieceReply is Json {
 }
 
 pub fn piece(state: State, id: Str, stored: Piece) -> PieceReply {
+  claim state.plates.row(stored.plate_id) is some(plate) and result.heat == plate.heat
+
   PieceReply {
     id,
     kind: stored.kind,

@@ -181,6 +181,10 @@ pub State is saved_state.Stored {
 
     tx.guard_rule("a void cut's pieces are all void", voids_pieces)
 
+    if not tx.skips_proof {
+      proved require if before.cuts_hold_their_parents() { after.cuts_hold_their_parents() }
+    }
+
     // No steel appears or vanishes.
 
     cuts_balance = cuts.all_changes(before.cuts, (id, old_cut, new_cut) => {
@@ -268,4 +272,27 @@ fn State.has_job(self, user_id: Str, job: Job) -> Bool {
 
 pub fn grams_added_by(cut_id: Str, before: Pieces, after: Pieces) -> i128 {
   after.total_change(before, piece => piece.grams_from(cut_id))
+}
+
+// The parent of each cut in force is marked as used up by it. A new State starts out this way, and
+// `State.rules` shows that every change keeps it so.
+spec fn State.cuts_hold_their_parents(self) -> Bool {
+  every id: Text {
+    if @cuts.row(id) is some(cut) and cut.voided is none {
+      @pieces.row(cut.parent_id)?.status == :cut(id)
+    }
+  }
+}
+
+pub proof fn holds_at_the_start() { claim State {}.cuts_hold_their_parents() }
+
+pub proof fn no_piece_is_cut_twice(state: State, first_id: Text, second_id: Text) {
+  require state.cuts_hold_their_parents()
+  claim if state.cuts.row(first_id) is some(first)
+      and state.cuts.row(second_id) is some(second)
+      and first.voided is none
+      and second.voided is none
+      and first.parent_id == second.parent_id {
+    first_id == second_id
+  }
 }

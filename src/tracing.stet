@@ -20,6 +20,14 @@ fn show(_: SignedIn<Text>, request: Request, id: Str) -> CertifiedPiece {
 }
 
 fn certified_piece(state: State, id: Str) -> CertifiedPiece {
+  claim succeeds == state.pieces.has(id)
+  claim if succeeds {
+    state.pieces.row(id) is some(piece) and every certificate_id: Text {
+      result.certificates.any(shown => shown.id == certificate_id)
+        == certificates.is_in_force(state, piece.plate_id, certificate_id)
+    }
+  }
+
   stored = error.found(state.pieces.get(id))
   CertifiedPiece {
     piece: format.Flat(replies.piece(state, id, stored)),
