@@ -1,0 +1,118 @@
+#!/usr/bin/env python3
+"""Sends the built server the largest requests that it allows and a race between real
+connections, and then kills it to check that the records are on the disk."""
+import http.client
+import json
+import os
+import subprocess
+import time
+from concurrent.futures import ThreadPoolExecutor
+
+MAX_PIECES = 5000
+MAX_CERTIFICATES = 200
+DEPTH = 2000
+LONGEST_TEXT = "x" * 200
+ADMIN = {"name": "admin", "password": "a long admin password"}
+
+
+def start():
+    env = dict(os.environ, ADMIN_NAME=ADMIN["name"], ADMIN_PASSWORD=ADMIN["password"])
+    server = subprocess.Popen([os.environ["PROGRAM"]], env=env, stdout=subprocess.PIPE)
+    assert server.stdout.readline(), "the server didn't start"
+    return server
+
+
+def call(token, method, path, body=None):
+    connection = http.client.HTTPConnection("127.0.0.1", int(os.environ["PORT"]), timeout=60)
+    headers = {"content-type": "application/json"}
+    if token:
+        headers["authorization"] = f"Bearer {token}"
+    connection.request(method, path, None if body is None else json.dumps(body), headers)
+    response = connection.getresponse()
+    content = response.read()
+    connection.close()
+    return response.status, json.loads(content) if content else None
+
+
+def ok(token, method, path, body=None):
+    began = time.monotonic()
+    status, reply = call(token, method, path, body)
+    assert 200 <= status < 300, (method, path, status, reply)
+    if (took := time.monotonic() - began) > 0.1:
+        print(f"{method} {path} took {took:.2f} s")
+    return reply
+
+
+def register(token, heat, kg):
+    return ok(token, "POST", "/plates", {"heat": heat, "weight_kg": kg})["id"]
+
+
+def count_of_heat(token, heat):
+    ids, after = set(), ""
+    while after is not None:
+        page = ok(token, "GET", f"/pieces?heat={heat}&limit=1000&after={after}")
+        ids.update(piece["id"] for piece in page["pieces"])
+        after = page["next"]
+    return len(ids)
+
+
+def largest_cut(token):
+    plate = register(token, "WIDE", 1_000_000)
+    path = f"/pieces/{plate}/cut"
+    too_many = [{"kind": "part", "weight_kg": 1}] * (MAX_PIECES + 1)
+    assert call(token, "POST", path, {"pieces": too_many})[0] == 400
+    too_heavy = [{"kind": "part", "weight_kg": 1_000_000}] * MAX_PIECES
+    assert call(token, "POST", path, {"pieces": too_heavy})[0] == 422
+
+    pieces = [{"kind": "part", "weight_kg": 200, "label": LONGEST_TEXT}] * MAX_PIECES
+    mistake = ok(token, "POST", path, {"pieces": pieces})["id"]
+    ok(token, "POST", f"/cuts/{mistake}/void", {"reason": LONGEST_TEXT})
+    ok(token, "POST", path, {"pieces": pieces})
+    assert ok(token, "GET", f"/plates/{plate}")["balance"]["parts_kg"] == 1_000_000
+
+
+def deepest_remnant(token):
+    """Returns a remnant of many cuts, whose plate got the most certificates afterward."""
+    piece = plate = register(token, "DEEP", DEPTH + 1)
+    for left in range(DEPTH, 0, -1):
+        pieces = [{"kind": "remnant", "weight_kg": left}, {"kind": "part", "weight_kg": 1}]
+        piece = ok(token, "POST", f"/pieces/{piece}/cut", {"pieces": pieces})["pieces"][0]["id"]
+
+    results = [{"name": LONGEST_TEXT, "value": LONGEST_TEXT}] * 100
+    certificate = {"heat": "DEEP", "number": LONGEST_TEXT, "issuer": LONGEST_TEXT, "results": results}
+    for _ in range(MAX_CERTIFICATES):
+        ok(token, "POST", f"/plates/{plate}/certificates", certificate)
+    return piece
+
+
+def race(token):
+    body = {"pieces": [{"kind": "part", "weight_kg": 10}]}
+    with ThreadPoolExecutor(16) as pool:
+        for _ in range(20):
+            path = f"/pieces/{register(token, 'RACE', 10)}/cut"
+            statuses = pool.map(lambda _: call(token, "POST", path, body)[0], range(16))
+            assert sorted(statuses) == [201] + [409] * 15
+
+
+server = start()
+try:
+    admin = ok(None, "POST", "/login", ADMIN)
+    token = admin["token"]
+    ok(token, "PUT", f"/people/{admin['id']}/jobs", {"jobs": ["clerk", "operator", "inspector"]})
+    largest_cut(token)
+    remnant = deepest_remnant(token)
+    race(token)
+
+    server.kill()
+    server.wait()
+    server = start()
+    trace = ok(token, "GET", f"/pieces/{remnant}/trace")
+    assert len(trace["lineage"]) == DEPTH + 1 and len(trace["certificates"]) == MAX_CERTIFICATES
+    assert count_of_heat(token, "WIDE") == 1 + 2 * MAX_PIECES
+    assert count_of_heat(token, "DEEP") == 1 + 2 * DEPTH
+    assert count_of_heat(token, "RACE") == 40
+
+    server.terminate()
+    assert server.wait(20) == 0, "the server didn't stop cleanly"
+finally:
+    server.kill()
