@@ -14,3 +14,14 @@
 5. No piece carries a certificate in force for another heat.
 6. Nothing that was recorded is lost. A mistake is corrected by an entry that says who, when and why.
 7. Only clerks register plates, only operators record cuts, and only inspectors attach certificates later or correct entries.
+
+## Other rules
+- A heat number is 1 to 40 ASCII characters with no spaces. Case is ignored, and it's shown in upper case.
+- A cut has at most 5,000 pieces. It needn't have one of each kind, and no piece may weigh nothing.
+- A plate has at most 200 certificates, counting withdrawn ones, and a certificate has 1 to 100 results. It's stored as data, with no scan of the paper.
+- A label, a reason and each text of a certificate take at most 200 bytes.
+- Searches and lists include pieces that were cut or voided, and show that in `status`. A piece that's cut while a client is paging may be missing from the later pages if its plate was already passed.
+- A wrong weight or label is corrected by voiding the entry and making it again, which gives its pieces new ids. Voiding and withdrawing can't be undone.
+- Nothing notices a plate or a certificate that's entered twice, unless both requests have the same idempotency key.
+- An admin has no job until one is given, and may give themselves any. An admin sets people's first passwords and resets them, so could sign in as them.
+- People are disabled and never removed, so their names stay on their entries.
