@@ -259,6 +259,13 @@ fn is_correction(was: Plate, plate: Plate) -> Bool {
 }
 
 pub fn State.has_certificate_in_force(self, plate_id: Str) -> Bool {
+  // A route and a rule both call this, so only this claim would notice a mistake in it.
+  claim every id: Text {
+    if @certificates.row((plate_id, id)) is some(certificate) and certificate.withdrawn is none {
+      result
+    }
+  }
+
   @certificates.all().under(plate_id).values().any(certificate => certificate.withdrawn is none)
 }
 
@@ -270,6 +277,7 @@ fn State.has_job(self, user_id: Str, job: Job) -> Bool {
   @people.get(user_id) is some(person) and person.jobs.has(job)
 }
 
+// A cut's loop states its progress by this same function, which is how the rule gets proved.
 pub fn grams_added_by(cut_id: Str, before: Pieces, after: Pieces) -> i128 {
   after.total_change(before, piece => piece.grams_from(cut_id))
 }
