@@ -3,7 +3,7 @@
 import error
 import server/saved_state { Tx }
 import server/store
-import ./records { Certificate, Cut, Piece, Plate }
+import ./records { Certificate, Correction, Cut, Piece, Plate, Stamp }
 
 // The sign-in library's role for someone who manages accounts. It allows no work on steel.
 pub const admin_role = 1
@@ -143,6 +143,61 @@ pub State is saved_state.Stored {
       tx.keeps_rule("a certificate is never removed or rewritten", certificates_stay)
     proved require kept_certificates_stay
 
+    people_stay = people.all_changes(before.people, (_, old_person, new_person) => {
+      was = old_person else return true
+      new_person?.name == was.name
+    })
+
+    kept_people_stay = tx.keeps_rule("a person is never removed or renamed", people_stay)
+    proved require kept_people_stay
+
+    // Every entry says who made it, and when.
+
+    // Otherwise a clerk or an operator could enter a correction along with what it corrects.
+    starts_uncorrected = plates.all_changes(before.plates, (_, old_plate, new_plate) => {
+      (none, some(plate)) = (old_plate, new_plate) else return true
+      plate.voided is none and plate.former_heats.is_empty()
+    })
+      and cuts.all_changes(before.cuts, (_, old_cut, new_cut) => {
+        (none, some(cut)) = (old_cut, new_cut) else return true
+        cut.voided is none
+      })
+      and certificates.all_changes(before.certificates, (_, old_certificate, new_certificate) => {
+        (none, some(certificate)) = (old_certificate, new_certificate) else return true
+        certificate.withdrawn is none
+      })
+
+    kept_starts_uncorrected = tx.keeps_rule("a new entry has no corrections", starts_uncorrected)
+    proved require kept_starts_uncorrected
+
+    own = before.own_stamp(tx)
+    entries_stamped = plates.all_new_values(before.plates, it => it.registered, made => made == own)
+      and cuts.all_new_values(before.cuts, it => it.recorded, made => made == own)
+      and certificates.all_new_values(before.certificates, it => it.attached, made => made == own)
+    kept_entries_stamped =
+      tx.keeps_rule("an entry has its caller and the time of its change", entries_stamped)
+    proved require kept_entries_stamped
+
+    corrections_stamped = plates.all_new_values(
+      before.plates,
+      it => it.voided,
+      new => has_stamp(new, own),
+    )
+      and cuts.all_new_values(before.cuts, it => it.voided, new => has_stamp(new, own))
+      and certificates.all_new_values(
+        before.certificates,
+        it => it.withdrawn,
+        new => has_stamp(new, own),
+      )
+      and plates.all_new_values(
+        before.plates,
+        it => it.former_heats,
+        heats => has_stamp(heats.last()?.corrected, own),
+      )
+    kept_corrections_stamped =
+      tx.keeps_rule("a correction has its caller and the time of its change", corrections_stamped)
+    proved require kept_corrections_stamped
+
     // No piece is cut twice.
 
     uses_up_parent = cuts.all_changes(before.cuts, (id, old_cut, new_cut) => {
@@ -256,6 +311,18 @@ fn is_correction(was: Plate, plate: Plate) -> Bool {
     or (plate.former_heats.last() is some(former)
       and former.heat == was.heat
       and plate == Plate { ..was, heat: plate.heat, former_heats: was.former_heats + [former] })
+}
+
+// The only stamp that this change may save. Routes make theirs with `access.stamp_as`, which is
+// kept apart from this so that the rule would notice a mistake there.
+fn State.own_stamp(self, tx: Tx) -> Stamp? {
+  person = try @people.get(tx.user_id)
+  Stamp { user_id: tx.user_id, name: person.name, at: tx.now }
+}
+
+// Whether the correction, if there is one, has this stamp.
+fn has_stamp(correction: Correction?, stamp: Stamp?) -> Bool {
+  correction is none or correction?.made == stamp
 }
 
 pub fn State.has_certificate_in_force(self, plate_id: Str) -> Bool {

@@ -16,12 +16,10 @@ test "only an admin gives out jobs" {
     == "only an admin gives out jobs"
 }
 
-fn stamp() -> records.Stamp {
-  records.Stamp { user_id: "all", name: "all", at: Moment.epoch() }
-}
+fn stamp(by: Str = "all") -> Stamp { Stamp { user_id: by, name: by, at: Moment.epoch() } }
 
-fn add_plate(edit state: State, id: Str, weight: records.Weight) {
-  state.plates.put(id, Plate { heat: "H1", weight, registered: stamp() })
+fn add_plate(edit state: State, id: Str, weight: records.Weight, by: Stamp = stamp()) {
+  state.plates.put(id, Plate { heat: "H1", weight, registered: by })
   state.pieces.put(id, Piece { plate_id: id, kind: :plate, weight, label: "" })
 }
 
@@ -38,7 +36,8 @@ fn one_plate() -> State {
 }
 
 test "only a clerk registers a plate" {
-  expect broken_rule(one_plate(), "clerk", state => add_plate(edit state, "q", 5)) == ""
+  expect broken_rule(one_plate(), "clerk", state => add_plate(edit state, "q", 5, stamp("clerk")))
+    == ""
   expect broken_rule(
     one_plate(),
     each("operator", "inspector", ""),
@@ -68,8 +67,8 @@ fn set_status(edit state: State, id: Str, status: records.Status) {
 }
 
 // Cuts a parent of 10 kg into two remnants, whose ids are the cut's with 1 and 2 after it.
-fn add_cut(edit state: State, id: Str, parent_id: Str = "p") {
-  state.cuts.put(id, Cut { parent_id, weight: 10, recorded: stamp() })
+fn add_cut(edit state: State, id: Str, parent_id: Str = "p", by: Stamp = stamp()) {
+  state.cuts.put(id, Cut { parent_id, weight: 10, recorded: by })
   set_status(edit state, parent_id, :cut(id))
   add_output(edit state, "{id}1", id, 6)
   add_output(edit state, "{id}2", id, 4)
@@ -82,7 +81,11 @@ fn one_cut() -> State {
 }
 
 test "only an operator records a cut, and it's never removed" {
-  expect broken_rule(one_plate(), "operator", state => add_cut(edit state, "c")) == ""
+  expect broken_rule(
+    one_plate(),
+    "operator",
+    state => add_cut(edit state, "c", by: stamp("operator")),
+  ) == ""
   expect broken_rule(one_plate(), each("clerk", "inspector"), state => add_cut(edit state, "c"))
     == "an operator records a cut, and an inspector voids it"
   expect broken_rule(one_cut(), "all", state => state.cuts.remove("c"))
@@ -140,25 +143,28 @@ test "steel can't be moved or swapped between plates" {
     == "a piece comes with its cut, and belongs to its parent's plate"
 }
 
-fn add_certificate(edit state: State, plate_id: Str, heat: records.Heat) {
+fn add_certificate(edit state: State, plate_id: Str, heat: records.Heat, by: Stamp = stamp()) {
   results: records.TestResults = [records.TestResult { name: "yield", value: "372 MPa" }]
   state.certificates.put((plate_id, "m"), Certificate {
     heat,
     number: "1",
     issuer: "mill",
     results,
-    attached: stamp(),
+    attached: by,
   })
 }
 
 test "a clerk attaches a certificate only as a plate arrives" {
   expect broken_rule(one_plate(), "clerk", state => {
-    add_plate(edit state, "q", 5)
-    add_certificate(edit state, "q", "H1")
+    add_plate(edit state, "q", 5, stamp("clerk"))
+    add_certificate(edit state, "q", "H1", stamp("clerk"))
   }) == ""
 
-  expect broken_rule(one_plate(), "inspector", state => add_certificate(edit state, "p", "H1"))
-    == ""
+  expect broken_rule(
+    one_plate(),
+    "inspector",
+    state => add_certificate(edit state, "p", "H1", stamp("inspector")),
+  ) == ""
   expect broken_rule(
     one_plate(),
     each("clerk", "operator"),
@@ -176,17 +182,21 @@ test "a certificate is for its plate's heat, and is never removed" {
     == "a certificate is never removed or rewritten"
 }
 
-fn mistake() -> records.Correction { records.Correction { reason: "a mistake", made: stamp() } }
+fn mistake(by: Stamp = stamp()) -> Correction { Correction { reason: "a mistake", made: by } }
 
-fn void_cut(edit state: State, piece_ids: [Str]) {
-  expect state.cuts.update("c", cut => { cut.voided = mistake() })
+fn void_cut(edit state: State, piece_ids: [Str], by: Stamp = stamp()) {
+  expect state.cuts.update("c", cut => { cut.voided = mistake(by) })
   set_status(edit state, "p", :uncut)
   for id in piece_ids { set_status(edit state, id, :voided) }
 }
 
 test "an inspector voids the whole of a cut, for good" {
   var before = one_cut()
-  expect broken_rule(before, "inspector", state => void_cut(edit state, ["c1", "c2"])) == ""
+  expect broken_rule(
+    before,
+    "inspector",
+    state => void_cut(edit state, ["c1", "c2"], stamp("inspector")),
+  ) == ""
   expect broken_rule(before, "operator", state => void_cut(edit state, ["c1", "c2"]))
     == "an operator records a cut, and an inspector voids it"
   expect broken_rule(before, "all", state => void_cut(edit state, ["c1"]))
@@ -199,27 +209,33 @@ test "an inspector voids the whole of a cut, for good" {
     == "a piece's status follows its cuts"
 }
 
-fn withdraw_certificate(edit state: State) {
-  expect state.certificates.update(("p", "m"), certificate => { certificate.withdrawn = mistake() })
+fn withdraw_certificate(edit state: State, by: Stamp = stamp()) {
+  expect state.certificates.update(("p", "m"), certificate => {
+    certificate.withdrawn = mistake(by)
+  })
 }
 
 test "a certificate is withdrawn for good" {
   var before = one_plate()
   add_certificate(edit before, "p", "H1")
-  expect broken_rule(before, "inspector", state => withdraw_certificate(edit state)) == ""
+  expect broken_rule(
+    before,
+    "inspector",
+    state => withdraw_certificate(edit state, stamp("inspector")),
+  ) == ""
 
   withdraw_certificate(edit before)
   expect broken_rule(before, "all", state => add_certificate(edit state, "p", "H1"))
     == "a certificate is never removed or rewritten"
 }
 
-fn void_plate(edit state: State) {
-  expect state.plates.update("p", plate => { plate.voided = mistake() })
+fn void_plate(edit state: State, by: Stamp = stamp()) {
+  expect state.plates.update("p", plate => { plate.voided = mistake(by) })
 }
 
 test "a plate is voided only while it's whole" {
   expect broken_rule(one_plate(), "inspector", state => {
-    void_plate(edit state)
+    void_plate(edit state, stamp("inspector"))
     set_status(edit state, "p", :voided)
   }) == ""
 
@@ -229,16 +245,17 @@ test "a plate is voided only while it's whole" {
     == "the uncut pieces add up to the plates' weight"
 }
 
-fn correct_heat(edit state: State, former: records.Heat = "H1") {
+fn correct_heat(edit state: State, former: records.Heat = "H1", by: Stamp = stamp()) {
   expect state.plates.update("p", plate => {
-    plate.former_heats.push(records.FormerHeat { heat: former, corrected: mistake() })
+    plate.former_heats.push(records.FormerHeat { heat: former, corrected: mistake(by) })
     plate.heat = "H2"
   })
 }
 
 test "an inspector corrects a heat, on the record and once its certificates are withdrawn" {
   var before = one_plate()
-  expect broken_rule(before, "inspector", state => correct_heat(edit state)) == ""
+  expect broken_rule(before, "inspector", state => correct_heat(edit state, by: stamp("inspector")))
+    == ""
   expect broken_rule(before, "clerk", state => correct_heat(edit state))
     == "a clerk registers a plate, and an inspector corrects it"
   expect broken_rule(before, "all", state => correct_heat(edit state, "H0"))
@@ -247,4 +264,68 @@ test "an inspector corrects a heat, on the record and once its certificates are 
   add_certificate(edit before, "p", "H1")
   expect broken_rule(before, "all", state => correct_heat(edit state))
     == "a heat isn't corrected under a certificate in force"
+}
+
+test "a person is never removed or renamed" {
+  stays = "a person is never removed or renamed"
+  expect broken_rule(one_plate(), "all", admin_role, state => state.people.remove("clerk")) == stays
+  expect broken_rule(one_plate(), "all", admin_role, state => {
+    state.people.put("clerk", Person { name: "inspector", jobs: [:clerk] })
+  }) == stays
+}
+
+// Each of these differs from the stamp of a change by "all" in one way.
+fn false_stamps() -> List<Stamp> {
+  [
+    Stamp { ..stamp(), user_id: "inspector" },
+    Stamp { ..stamp(), name: "inspector" },
+    Stamp { ..stamp(), at: Moment.epoch() - 1ms },
+    Stamp { ..stamp(), at: Moment.epoch() + 1ms },
+  ]
+}
+
+test "an entry can't name another person or time" {
+  stamped = "an entry has its caller and the time of its change"
+  for by in false_stamps() {
+    expect broken_rule(one_plate(), "all", state => add_plate(edit state, "q", 5, by)) == stamped
+    expect broken_rule(one_plate(), "all", state => add_cut(edit state, "c", "p", by)) == stamped
+    expect broken_rule(one_plate(), "all", state => add_certificate(edit state, "p", "H1", by))
+      == stamped
+  }
+}
+
+test "a correction can't name another person or time" {
+  stamped = "a correction has its caller and the time of its change"
+  var certified = one_plate(), corrected_once = one_plate()
+  add_certificate(edit certified, "p", "H1")
+  correct_heat(edit corrected_once)
+  for by in false_stamps() {
+    expect broken_rule(one_plate(), "all", state => void_plate(edit state, by)) == stamped
+    expect broken_rule(one_cut(), "all", state => void_cut(edit state, ["c1", "c2"], by)) == stamped
+    expect broken_rule(certified, "all", state => withdraw_certificate(edit state, by)) == stamped
+    expect broken_rule(one_plate(), "all", state => correct_heat(edit state, "H1", by)) == stamped
+    expect broken_rule(corrected_once, "all", state => correct_heat(edit state, "H2", by))
+      == stamped
+  }
+}
+
+test "an entry can't arrive with a correction" {
+  var no_plate = State {}
+  no_plate.people.put("all", Person { name: "all", jobs: [:clerk] })
+  uncorrected = "a new entry has no corrections"
+  expect broken_rule(no_plate, "all", state => {
+    add_plate(edit state, "p", 10)
+    if each(true, false) { void_plate(edit state) } else { correct_heat(edit state) }
+  }) == uncorrected
+
+  expect broken_rule(no_plate, "all", state => {
+    add_plate(edit state, "p", 10)
+    add_certificate(edit state, "p", "H1")
+    withdraw_certificate(edit state)
+  }) == uncorrected
+
+  expect broken_rule(one_plate(), "all", state => {
+    add_cut(edit state, "c")
+    void_cut(edit state, ["c1", "c2"])
+  }) == uncorrected
 }
