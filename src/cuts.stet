@@ -28,18 +28,23 @@ data NewCut is Json { pieces: Outputs }
 
 // The parent is checked and used up in one change, so of two operators only the first succeeds.
 fn record(caller: SignedIn<Text>, request: Request, id: Str, new: NewCut) -> Response {
+  claim before add_cut(_, _, parent_id, outputs) { parent_id == id and outputs == new.pieces }
+
   database.write(request, caller, (state, tx) => {
     cut_id = add_cut(edit state, edit tx, id, new.pieces)
     Created(cut_reply(state, cut_id)).respond()
   })
 }
 
+spec fn can_be_cut(parent: Piece, outputs: Outputs) -> Bool {
+  parent.status is :uncut
+    and parent.kind is :plate | :remnant
+    and outputs.sum(output => output.weight_kg) == parent.weight
+}
+
 // Fails with the reason if this piece can't be cut into these outputs.
 fn check_cut(parent: Piece, outputs: Outputs) {
-  claim succeeds
-    == (parent.status is :uncut
-      and parent.kind is :plate | :remnant
-      and outputs.sum(output => output.weight_kg) == parent.weight)
+  claim succeeds == can_be_cut(parent, outputs)
 
   match parent.status {
     :uncut => {}
@@ -61,8 +66,35 @@ fn check_cut(parent: Piece, outputs: Outputs) {
   }
 }
 
+// Is 1 if the piece comes from this cut and is as the operator described it, and otherwise 0.
+spec fn count_as(piece: Piece, cut_id: Text, sent: Output) -> Int {
+  is_as_sent =
+    piece.kind == sent.kind and piece.weight == sent.weight_kg and piece.label == sent.label
+  if is_as_sent and piece.made_by == cut_id { 1 } else { 0 }
+}
+
 // Returns the new cut's id.
 fn add_cut(edit state: State, edit tx: Tx, parent_id: Str, outputs: Outputs) -> Text {
+  claim succeeds
+    == ((old state).has_job(old tx.user_id, :operator)
+      and (old state).pieces.row(parent_id) is some(parent)
+      and can_be_cut(parent, outputs))
+  claim if succeeds {
+    not (old state).cuts.has(result) and state.cuts.row(result)?.parent_id == parent_id
+  }
+
+  // It adds the pieces that were sent, each as often as it was sent, and no others.
+  claim if succeeds {
+    state.pieces.sum_change(old state.pieces, _ => 1) == some(outputs.size)
+  }
+
+  claim if succeeds {
+    every sent: Output {
+      state.pieces.sum_change(old state.pieces, piece => count_as(piece, result, sent))
+        == some(outputs.count_of(sent))
+    }
+  }
+
   recorded = access.stamp_as(state, tx, :operator)
   parent = error.found(state.pieces.get(parent_id))
   check_cut(parent, outputs)
@@ -71,14 +103,28 @@ fn add_cut(edit state: State, edit tx: Tx, parent_id: Str, outputs: Outputs) -> 
   state.cuts.insert(cut_id, Cut { parent_id, weight: parent.weight, recorded })
   state.pieces.put(parent_id, Piece { ..parent, status: :cut(cut_id) })
   spec start = state.pieces
+  prove every sent: Output {
+    start.sum_change(old state.pieces, piece => count_as(piece, cut_id, sent)) == some(0)
+  }
+
   for done, Output { kind, weight_kg, label } in outputs {
     invariant grams_added_by(cut_id, start, state.pieces)
       == outputs[..done].sum(output => output.weight_kg).units
     invariant state.pieces.sum_change(start, piece => piece.uncut_grams())
       == some(outputs[..done].sum(output => output.weight_kg).units)
+    invariant state.pieces.sum_change(start, _ => 1) == some(done)
+    invariant every sent: Output {
+      state.pieces.sum_change(start, piece => count_as(piece, cut_id, sent))
+        == some(outputs[..done].count_of(sent))
+    }
 
     piece = Piece { plate_id: parent.plate_id, made_by: cut_id, kind, weight: weight_kg, label }
     state.pieces.insert(tx.new_id(), piece)
+  }
+
+  prove every sent: Output {
+    state.pieces.sum_change(start, piece => count_as(piece, cut_id, sent))
+      == some(outputs.count_of(sent))
   }
 
   cut_id

@@ -340,7 +340,7 @@ fn State.is_cut_void(self, id: Str) -> Bool {
   @cuts.get(id) is some(cut) and cut.voided is not none
 }
 
-fn State.has_job(self, user_id: Str, job: Job) -> Bool {
+pub fn State.has_job(self, user_id: Str, job: Job) -> Bool {
   @people.get(user_id) is some(person) and person.jobs.has(job)
 }
 
