@@ -27,12 +27,23 @@ pub data NewCertificate is Json {
 }
 
 fn attach(caller: SignedIn<Text>, request: Request, id: Str, new: NewCertificate) -> Response {
+  claim before add(_, _, plate_id, sent, _) { plate_id == id and sent == new }
+
   database.write(request, caller, (state, tx) => {
     attached = access.stamp_as(state, tx, :inspector)
     certificate_id = add(edit state, edit tx, id, new, attached)
     stored = state.certificates.get((id, certificate_id)) else panic("it was just added")
     Created(reply(certificate_id, stored)).respond()
   })
+}
+
+pub spec fn is_saved_as(state: State, plate_id: Text, id: Text, sent: NewCertificate) -> Bool {
+  state.certificates.row((plate_id, id)) is some(stored)
+    and stored.heat == sent.heat.upper_ascii()
+    and stored.number == sent.number
+    and stored.issuer == sent.issuer
+    and stored.results == sent.results
+    and stored.withdrawn is none
 }
 
 // Returns the new certificate's id.
@@ -43,6 +54,13 @@ pub fn add(
   new: NewCertificate,
   attached: Stamp,
 ) -> Text {
+  claim succeeds
+    == ((old state).plates.row(plate_id) is some(plate)
+      and plate.voided is none
+      and plate.heat == new.heat.upper_ascii()
+      and (old state).certificates.count_in(:under(plate_id)) < 200)
+  claim if succeeds { is_saved_as(state, plate_id, result, new) }
+
   plate = state.plate_in_force(plate_id)
   heat = heat_of(new.heat)
   if heat != plate.heat {

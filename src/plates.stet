@@ -25,6 +25,8 @@ data NewPlate is Json {
 }
 
 fn register(caller: SignedIn<Text>, request: Request, new: NewPlate) -> Response {
+  claim before add_plate(_, _, sent) { sent == new }
+
   database.write(request, caller, (state, tx) => {
     id = add_plate(edit state, edit tx, new)
     Created(plate_reply(state, id)).respond()
@@ -33,6 +35,21 @@ fn register(caller: SignedIn<Text>, request: Request, new: NewPlate) -> Response
 
 // Returns the new plate's id.
 fn add_plate(edit state: State, edit tx: Tx, new: NewPlate) -> Text {
+  claim if (old state).has_job(old tx.user_id, :clerk) and new.certificate is none { succeeds }
+  claim if succeeds {
+    state.plates.row(result) is some(plate)
+      and plate.heat == new.heat.upper_ascii()
+      and plate.weight == new.weight_kg
+      and state.pieces.row(result) is some(whole)
+      and whole.kind is :plate
+      and whole.weight == new.weight_kg
+      and whole.label == new.label
+  }
+
+  claim if succeeds and new.certificate is some(sent) {
+    any id: Text { certificates.is_saved_as(state, result, id, sent) }
+  }
+
   registered = access.stamp_as(state, tx, :clerk)
   id = tx.new_id()
   weight = new.weight_kg
