@@ -129,22 +129,49 @@ fn reply(id: Str, stored: Certificate) -> CertificateReply {
   }
 }
 
+// Whether it says what's stored under its id for this plate.
+pub spec fn CertificateReply.is_true_to(self, state: State, plate_id: Text) -> Bool {
+  state.certificates.row((plate_id, @id)) is some(stored)
+    and @heat == stored.heat
+    and @number == stored.number
+    and @issuer == stored.issuer
+    and @results == stored.results
+    and @attached.shows(stored.attached)
+    and replies.shows_correction(@withdrawn, stored.withdrawn)
+}
+
+spec fn is_in_force(state: State, plate_id: Text, id: Text) -> Bool {
+  state.certificates.row((plate_id, id)) is some(certificate) and certificate.withdrawn is none
+}
+
+// Whether these are the plate's certificates in force, each as it's stored, and no others.
+pub spec fn are_in_force(shown: [CertificateReply], state: State, plate_id: Text) -> Bool {
+  (every one in shown {
+    one.is_true_to(state, plate_id) and is_in_force(state, plate_id, one.id)
+  })
+    and every id: Text {
+      if is_in_force(state, plate_id, id) { shown.any(one => one.id == id) }
+    }
+}
+
 // Returns the certificates that a plate and all of its descendants carry, oldest first.
 pub fn carried_by(state: State, plate_id: Str) -> List<CertificateReply> {
-  claim every id: Text {
-    if is_in_force(state, plate_id, id) { result.any(shown => shown.id == id) }
-  }
-
-  claim every shown in result { is_in_force(state, plate_id, shown.id) }
+  claim are_in_force(result, state, plate_id)
 
   all_of(state, plate_id).filter(certificate => certificate.withdrawn is none)
 }
 
-pub spec fn is_in_force(state: State, plate_id: Text, id: Text) -> Bool {
-  state.certificates.row((plate_id, id)) is some(certificate) and certificate.withdrawn is none
-}
-
 pub fn withdrawn_from(state: State, plate_id: Str) -> List<CertificateReply> {
+  claim every shown in result {
+    shown.is_true_to(state, plate_id) and shown.withdrawn is not none
+  }
+
+  claim every id: Text {
+    if state.certificates.row((plate_id, id)) is some(stored) and stored.withdrawn is not none {
+      result.any(shown => shown.id == id)
+    }
+  }
+
   all_of(state, plate_id).filter(certificate => certificate.withdrawn is not none)
 }
 
@@ -153,10 +180,7 @@ fn all_of(state: State, plate_id: Str) -> List<CertificateReply> {
     if state.certificates.row((plate_id, id)) is not none { result.any(shown => shown.id == id) }
   }
 
-  claim every shown in result {
-    state.certificates.row((plate_id, shown.id)) is some(stored)
-      and (stored.withdrawn is none) == (shown.withdrawn is none)
-  }
+  claim every shown in result { shown.is_true_to(state, plate_id) }
 
   rows = state.certificates.all().under(plate_id).to_list()
   rows.map((((_, id), stored)) => reply(id, stored))

@@ -197,6 +197,28 @@ data CutReply is Json {
 }
 
 fn cut_reply(state: State, id: Str) -> CutReply {
+  claim succeeds == state.cuts.has(id)
+  claim if succeeds {
+    state.cuts.row(id) is some(cut)
+      and result.id == id
+      and result.parent_id == cut.parent_id
+      and result.weight_kg == cut.weight
+      and result.recorded.shows(cut.recorded)
+      and replies.shows_correction(result.voided, cut.voided)
+  }
+
+  claim if succeeds {
+    every shown in result.pieces { shown.is_true_to(state) and shown.made_by_cut == id }
+  }
+
+  claim if succeeds {
+    every piece_id: Text {
+      if state.pieces.row(piece_id)?.made_by == id {
+        result.pieces.any(shown => shown.id == piece_id)
+      }
+    }
+  }
+
   cut = error.found(state.cuts.get(id))
   made = state.pieces.all_with_key(it => it.made_by, id).to_list()
   CutReply {

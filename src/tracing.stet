@@ -22,10 +22,10 @@ fn show(_: SignedIn<Text>, request: Request, id: Str) -> CertifiedPiece {
 fn certified_piece(state: State, id: Str) -> CertifiedPiece {
   claim succeeds == state.pieces.has(id)
   claim if succeeds {
-    state.pieces.row(id) is some(piece) and every certificate_id: Text {
-      result.certificates.any(shown => shown.id == certificate_id)
-        == certificates.is_in_force(state, piece.plate_id, certificate_id)
-    }
+    piece = result.piece.value
+    piece.id == id
+      and piece.is_true_to(state)
+      and certificates.are_in_force(result.certificates, state, piece.plate_id)
   }
 
   stored = error.found(state.pieces.get(id))
