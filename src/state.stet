@@ -281,6 +281,10 @@ pub State is saved_state.Stored {
       tx.keeps_rule("a piece comes with its cut, and belongs to its parent's plate", same_plate)
     proved require kept_same_plate
 
+    if not tx.skips_proof {
+      proved require if before.pieces_lead_to_plates() { after.pieces_lead_to_plates() }
+    }
+
     // No piece carries a certificate for another heat.
 
     heats_match = certificates.all_changes(
@@ -359,7 +363,24 @@ spec fn State.cuts_hold_their_parents(self) -> Bool {
   }
 }
 
-pub proof fn holds_at_the_start() { claim State {}.cuts_hold_their_parents() }
+// Each piece is its plate, or was cut from a piece of that plate. This too is true of a new State,
+// and after every change.
+pub spec fn State.pieces_lead_to_plates(self) -> Bool {
+  every id: Text {
+    if @pieces.row(id) is some(piece) {
+      @plates.row(piece.plate_id) is not none and match piece.made_by {
+        none => piece.plate_id == id
+        some(cut_id) =>
+          @cuts.row(cut_id) is some(cut) and @pieces.row(cut.parent_id)?.plate_id == piece.plate_id
+      }
+    }
+  }
+}
+
+pub proof fn holds_at_the_start() {
+  claim State {}.cuts_hold_their_parents()
+  claim State {}.pieces_lead_to_plates()
+}
 
 pub proof fn no_piece_is_cut_twice(state: State, first_id: Text, second_id: Text) {
   require state.cuts_hold_their_parents()

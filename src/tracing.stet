@@ -39,21 +39,74 @@ fn certified_piece(state: State, id: Str) -> CertifiedPiece {
 data Step is Json { piece: PieceReply, recorded: StampReply }
 data TraceReply is Json { lineage: List<Step>, certificates: List<CertificateReply> }
 
+// Whether the step shows a stored piece, with who made it and when.
+spec fn Step.is_true_to(self, state: State) -> Bool {
+  @piece.is_true_to(state) and match @piece.made_by_cut {
+    none => state.plates.row(@piece.plate_id) is some(plate) and @recorded.shows(plate.registered)
+    some(cut_id) => state.cuts.row(cut_id) is some(cut) and @recorded.shows(cut.recorded)
+  }
+}
+
+spec fn Step.was_cut_from(self, parent_id: Text, state: State) -> Bool {
+  @piece.made_by_cut is some(cut_id) and state.cuts.row(cut_id)?.parent_id == parent_id
+}
+
+// Whether the steps run from a piece that no cut made down to this one, and skip no cut.
+spec fn is_lineage(steps: [Step], state: State, id: Text) -> Bool {
+  steps.size > 0
+    and steps[0].piece.made_by_cut is none
+    and steps[steps.size - 1].piece.id == id
+    and (every step in steps { step.is_true_to(state) })
+    and every i in 1..steps.size { steps[i].was_cut_from(steps[i - 1].piece.id, state) }
+}
+
 fn trace_piece(_: SignedIn<Text>, request: Request, id: Str) -> TraceReply {
-  database.read(request, state => {
-    piece = error.found(state.pieces.get(id))
-    TraceReply {
-      lineage: lineage(state, id),
-      certificates: certificates.carried_by(state, piece.plate_id),
-    }
-  })
+  database.read(request, state => trace_of(state, id))
+}
+
+fn trace_of(state: State, id: Str) -> TraceReply {
+  claim succeeds == state.pieces.has(id)
+  claim if succeeds { is_lineage(result.lineage, state, id) }
+
+  // A customer is never shown one plate's history with another's heat or certificates.
+  claim if succeeds and state.pieces_lead_to_plates() {
+    result.lineage.first() is some(plate)
+      and certificates.are_in_force(result.certificates, state, plate.piece.id)
+      and every step in result.lineage {
+        step.piece.plate_id == plate.piece.id and step.piece.heat == plate.piece.heat
+      }
+  }
+
+  piece = error.found(state.pieces.get(id))
+  TraceReply {
+    lineage: lineage(state, id),
+    certificates: certificates.carried_by(state, piece.plate_id),
+  }
 }
 
 // Returns the steps from the plate down to this piece. A parent is older than its pieces, so the
 // walk ends.
 fn lineage(state: State, id: Str) -> List<Step> {
+  claim is_lineage(result, state, id)
+  claim if state.pieces_lead_to_plates() {
+    every step in result { state.pieces.row(id)?.plate_id == step.piece.plate_id }
+  }
+
   var steps = List<Step>(), next_id: Text = id
   loop {
+    invariant every step in steps { step.is_true_to(state) }
+    invariant every i in 1..steps.size { steps[i - 1].was_cut_from(steps[i].piece.id, state) }
+    invariant if steps.is_empty() {
+      next_id == id
+    } else {
+      steps[0].piece.id == id and steps[steps.size - 1].was_cut_from(next_id, state)
+    }
+
+    invariant if state.pieces_lead_to_plates() {
+      state.pieces.row(next_id)?.plate_id == state.pieces.row(id)?.plate_id
+        and every step in steps { state.pieces.row(id)?.plate_id == step.piece.plate_id }
+    }
+
     stored = state.pieces.get(next_id) else panic("a cut's parent is never removed")
     piece = replies.piece(state, next_id, stored)
     cut_id = stored.made_by else {
