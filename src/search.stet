@@ -43,6 +43,10 @@ fn by_plate(_: SignedIn<Text>, request: Request, id: Str, paging: Paging) -> Pag
   database.read(request, state => {
     if not state.plates.has(id) { fail error.not_found() }
     start = position_of(state, paging.after)
+    if paging.after is not none and start.plate_id != id {
+      fail error.with_field(error.bad_request("isn't a piece of this plate"), "after")
+    }
+
     page_of(pieces_after(state, id, start.piece_id, paging.limit + 1), paging.limit)
   })
 }

@@ -33,3 +33,11 @@ test "a search that can't be right is refused, and doesn't just find nothing" wi
     expect shop.inspector.get("/plates/nothing/pieces").status() == 404
   })
 }
+
+test "a plate's list refuses a cursor from another plate, which would skip its pieces"
+    with scenarios {
+  with_shop(shop => {
+    (plate, later) = (shop.plate("H1", "9"), shop.plate("H1", "9"))
+    expect shop.inspector.get("/plates/{plate}/pieces?after={later}").status() == 400
+  })
+}
