@@ -1,3 +1,4 @@
+import tasks
 import server/scenarios
 import ./shop { ids_in, all_pages, with_shop }
 
@@ -39,5 +40,37 @@ test "a plate's list refuses a cursor from another plate, which would skip its p
   with_shop(shop => {
     (plate, later) = (shop.plate("H1", "9"), shop.plate("H1", "9"))
     expect shop.inspector.get("/plates/{plate}/pieces?after={later}").status() == 400
+  })
+}
+
+test "a search goes on from a piece that has since left the heat" with scenarios {
+  with_shop(shop => {
+    (mistyped, plate) = (shop.plate("H1", "9"), shop.plate("H1", "9"))
+    _ = shop.cut(mistyped, "part 9")
+    expect shop.inspector.get("/pieces?heat=H1&limit=1").text_at("next") == mistyped
+
+    expect shop.correct_heat(mistyped, "H2").status() == 200
+    parts = ids_in(shop.cut(plate, "part 5, part 4"))
+    expect ids_in(shop.inspector.get("/pieces?heat=H1&after={mistyped}")) == [plate] + parts
+  })
+}
+
+test "a search finds each piece once while others cut and void" with scenarios {
+  with_shop(shop => {
+    (first, second) = (shop.plate("H1", "9"), shop.plate("H1", "9"))
+    remnants = ids_in(shop.cut(first, "remnant 5, remnant 4"))
+    mistake = shop.cut(second, "part 8, scrap 1")
+    existing = [first] + remnants + [second] + ids_in(mistake)
+
+    lists = simulate(only: [], () => tasks.map_index(4, i => match i {
+      0 => all_pages(shop.inspector, "/pieces?heat=H1&limit=1")
+      1 => ids_in(shop.void_cut(mistake.text_at("id")))
+      else => ids_in(shop.cut(remnants[i - 2], if i == 2 { "part 5" } else { "part 4" }))
+    }))
+
+    (found, added) = (lists[0], lists[2] + lists[3])
+    expect lists[1] == ids_in(mistake) and added.size == 2
+    expect found.filter(id => not added.has(id)) == existing
+    expect Set.of(found).size == found.size
   })
 }

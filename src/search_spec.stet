@@ -1,4 +1,4 @@
-// What a page of a search has to hold.
+// What a page of a search has to hold, and the proof that such pages add up to the whole answer.
 part of search
 
 // What a client asked to have listed.
@@ -53,4 +53,65 @@ spec fn Page.is_page_of(self, listing: Listing, state: State, after: Text?) -> B
 // Only the last page may be short.
 spec fn Page.fills(self, limit: Int) -> Bool {
   if @next is none { @pieces.size <= limit } else { @pieces.size == limit }
+}
+
+// A page that a client was given, and the records as they were at that moment.
+spec data Visit { state: State, page: Page }
+
+spec fn Visit.shows(self, id: Text) -> Bool { @page.pieces.any(shown => shown.id == id) }
+
+// Whether a client began with no cursor and then followed each page's `next`. The shop may have
+// made any changes between the pages.
+spec fn follows_cursors(visits: [Visit], listing: Listing) -> Bool {
+  visits.size > 0
+    and visits[0].page.is_page_of(listing, visits[0].state, none)
+    and every i in 1..visits.size {
+      visits[i - 1].page.next is not none
+        and visits[i].state.keeps_pieces_of(visits[i - 1].state)
+        and visits[i].page.is_page_of(listing, visits[i].state, visits[i - 1].page.next)
+    }
+}
+
+// A recall misses nothing: by the last page, the client has seen every piece that was of the heat
+// for the whole time.
+pub proof fn paging_misses_no_piece(visits: [Visit], listing: Listing, id: Text) {
+  require follows_cursors(visits, listing)
+  require visits[visits.size - 1].page.next is none
+  require every visit in visits { is_in(id, listing, visit.state) }
+  claim any visit in visits { visit.shows(id) }
+
+  is_seen_or_ahead(visits, listing, id, visits.size - 1)
+}
+
+proof fn is_seen_or_ahead(visits: [Visit], listing: Listing, id: Text, at: Int) {
+  require follows_cursors(visits, listing), 0 <= at < visits.size
+  require every visit in visits { is_in(id, listing, visit.state) }
+  claim (any i in 0..=at { visits[i].shows(id) })
+    or (visits[at].page.next is some(last) and precedes(last, id, visits[at].state))
+  decreases at
+
+  if at > 0 { is_seen_or_ahead(visits, listing, id, at - 1) }
+}
+
+// No piece is counted twice, even one that's cut or corrected meanwhile.
+pub proof fn paging_repeats_no_piece(
+  visits: [Visit],
+  listing: Listing,
+  id: Text,
+  first: Int,
+  later: Int,
+) {
+  require follows_cursors(visits, listing), 0 <= first < later < visits.size
+  claim not (visits[first].shows(id) and visits[later].shows(id))
+
+  if visits[first].shows(id) { stays_behind(visits, listing, id, first, later - 1) }
+}
+
+proof fn stays_behind(visits: [Visit], listing: Listing, id: Text, first: Int, at: Int) {
+  require follows_cursors(visits, listing), 0 <= first <= at < visits.size - 1
+  require visits[first].shows(id)
+  claim visits[at].page.next is some(last) and (id == last or precedes(id, last, visits[at].state))
+  decreases at
+
+  if at > first { stays_behind(visits, listing, id, first, at - 1) }
 }

@@ -120,6 +120,9 @@ pub State is saved_state.Stored {
 
     kept_pieces_stay = tx.keeps_rule("a piece is never removed or rewritten", pieces_stay)
     proved require kept_pieces_stay
+    if not tx.skips_proof {
+      proved require after.keeps_pieces_of(before)
+    }
 
     cuts_stay = cuts.all_changes(before.cuts, (_, old_cut, new_cut) => {
       was = old_cut else return true
@@ -374,6 +377,14 @@ pub spec fn State.pieces_lead_to_plates(self) -> Bool {
           @cuts.row(cut_id) is some(cut) and @pieces.row(cut.parent_id)?.plate_id == piece.plate_id
       }
     }
+  }
+}
+
+// Whether every earlier piece is still here, under the same plate. `State.rules` shows that this is
+// so after any change, and paging relies on it.
+pub spec fn State.keeps_pieces_of(self, earlier: State) -> Bool {
+  every id: Text {
+    if earlier.pieces.row(id) is some(piece) { @pieces.row(id)?.plate_id == piece.plate_id }
   }
 }
 
