@@ -19,11 +19,11 @@ type Shares = List<Share> where it.size <= 7
 // A cut makes its shares, and then a piece of the rest. `cut` picks a piece that can be cut, so
 // that lineages grow long, and `try_cut` picks any.
 type Step =
-  | register(heat: Heat, grams: Grams)
+  | register(heat: Heat, grams: Grams, certified_for: Heat?)
   | cut(parent: Pick, shares: Shares)
   | try_cut(parent: Pick, shares: Shares, rest: Kind, slip: Slip)
   | certify(plate: Pick, heat: Heat)
-  | withdraw(plate: Pick)
+  | withdraw(certificate: Pick)
   | void_cut(cut: Pick)
   | void_plate(plate: Pick)
   | correct_heat(plate: Pick, heat: Heat)
@@ -55,15 +55,50 @@ data Cut is Json {
   pieces: List<Piece>,
 }
 
+data TestResult is Json { name: Text, value: Text }
+data Paper is Json { heat: Text, number: Text, issuer: Text, results: List<TestResult> }
+
+data Certificate is Json {
+  id: Text,
+  heat: Text,
+  number: Text,
+  issuer: Text,
+  results: List<TestResult>,
+  attached: Stamp,
+  withdrawn: Correction?,
+}
+
+data FormerHeat is Json { heat: Text, corrected: Correction }
+data Balance is Json { uncut_plate_kg: Kg, parts_kg: Kg, remnants_kg: Kg, scrap_kg: Kg }
+
+data Plate is Json {
+  id: Text,
+  heat: Text,
+  weight_kg: Kg,
+  label: Text,
+  registered: Stamp,
+  voided: Correction?,
+  former_heats: List<FormerHeat>,
+  balance: Balance,
+  certificates: List<Certificate>,
+  withdrawn_certificates: List<Certificate>,
+}
+
 data Page is Json { pieces: List<Piece>, next: Text? }
 data TraceStep is Json { piece: Piece, recorded: Stamp }
+
+data Trace is Json { lineage: List<TraceStep>, certificates: List<Certificate> }
 
 data Item {
   piece: Piece,
   recorded: Stamp,
-  ancestors: List<Text> = [],  // from the plate down
-  certificates: List<Text> = [],
+  ancestors: List<Text> = [],            // from the plate down
+  certificates: List<Certificate> = [],  // with those that were withdrawn
+  former_heats: List<FormerHeat> = [],   // of a plate
+  voided: Correction? = none,            // of a plate
 }
+
+fn Item.in_force(self) -> List<Certificate> { @certificates.filter(it => it.withdrawn is none) }
 
 fn Piece.refusal_to_cut(self) -> Text? {
   if @status == "cut" { return "already_cut" }
@@ -81,9 +116,8 @@ fn pick<T: Copy>(items: [T], n: Pick) -> T? {
 
 fn Model.pieces(self) -> List<Piece> { @items.map(item => item.piece) }
 
-fn Model.plate(self, n: Pick) -> Item {
-  pick(@items.filter(item => item.piece.kind == "plate"), n) else panic("a day begins with a plate")
-}
+fn Model.plates(self) -> List<Item> { @items.filter(item => item.piece.kind == "plate") }
+fn Model.plate(self, n: Pick) -> Item { pick(@plates(), n) else panic("a day begins with a plate") }
 
 fn Model.change(edit self, applies: fn(Piece) -> Bool, make_edit: fn(edit Item)) {
   for edit item in @items {
@@ -93,6 +127,35 @@ fn Model.change(edit self, applies: fn(Piece) -> Bool, make_edit: fn(edit Item))
 
 fn Model.with_pieces(self, cut: Cut) -> Cut {
   Cut { ..cut, pieces: @pieces().filter(piece => piece.made_by_cut == cut.id) }
+}
+
+fn Model.family(self, plate_id: Str) -> List<Piece> {
+  @pieces().filter(piece => piece.plate_id == plate_id)
+}
+
+fn Model.uncut_kg(self, plate_id: Str, kind: Str) -> Kg {
+  @family(plate_id).filter(it => it.kind == kind and it.status == "uncut").sum(it => it.weight_kg)
+}
+
+fn Model.expect_plate(self, id: Str, reply: Reply) {
+  item = @items.first_where(it => it.piece.id == id) else panic("it was registered")
+  expect json.decode_strict<Plate>(reply.body) == Plate {
+    id,
+    heat: item.piece.heat,
+    weight_kg: item.piece.weight_kg,
+    label: item.piece.label,
+    registered: item.recorded,
+    voided: item.voided,
+    former_heats: item.former_heats,
+    balance: Balance {
+      uncut_plate_kg: @uncut_kg(id, "plate"),
+      parts_kg: @uncut_kg(id, "part"),
+      remnants_kg: @uncut_kg(id, "remnant"),
+      scrap_kg: @uncut_kg(id, "scrap"),
+    },
+    certificates: item.in_force(),
+    withdrawn_certificates: item.certificates.filter(it => it.withdrawn is not none),
+  }
 }
 
 // Who takes a step, and a text that no other step has, for its labels and reasons.
@@ -120,10 +183,30 @@ fn Turn.correction(self, stamp: Stamp) -> Correction {
   Correction { reason: @note, by: stamp.by, at: stamp.at }
 }
 
-fn Model.register(edit self, turn: Turn, heat: Heat, grams: Grams) {
-  weight_kg = Kg.units(grams)
-  body = json.object().put("heat", heat.name).put("weight_kg", weight_kg).put("label", turn.note)
-  (reply, recorded) = turn.post("/plates", body.finish(), none, "registered") else return
+fn Turn.paper(self, heat: Heat) -> Paper {
+  Paper {
+    heat: heat.name,
+    number: "{@note}, number",
+    issuer: "{@note}, mill",
+    results: [
+      TestResult { name: "yield", value: @note },
+      TestResult { name: @note, value: "0.2 %" },
+    ],
+  }
+}
+
+fn Paper.attached_as(self, id: Str, attached: Stamp) -> Certificate {
+  Paper { heat, number, issuer, results } = self
+  Certificate { id, heat: heat.upper_ascii(), number, issuer, results, attached, withdrawn: none }
+}
+
+data NewPlate is Json { heat: Text, weight_kg: Kg, label: Text, certificate: Paper? }
+
+fn Model.register(edit self, turn: Turn, heat: Heat, grams: Grams, certified_for: Heat?) {
+  (weight_kg, certificate) = (Kg.units(grams), certified_for.map(other => turn.paper(other)))
+  body = json.encode(NewPlate { heat: heat.name, weight_kg, label: turn.note, certificate })
+  refusal: Text? = if (certified_for else heat) == heat { none } else { "wrong_heat" }
+  (reply, recorded) = turn.post("/plates", body, refusal, "registered") else return
 
   id = reply.text_at("id")
   piece = Piece {
@@ -138,7 +221,13 @@ fn Model.register(edit self, turn: Turn, heat: Heat, grams: Grams) {
     used_by_cut: none,
   }
 
-  @items.push(Item { piece, recorded })
+  var item = Item { piece, recorded }
+  if certificate is some(paper) {
+    item.certificates.push(paper.attached_as(reply.text_at("certificates.0.id"), recorded))
+  }
+
+  @items.push(item)
+  @expect_plate(id, reply)
 }
 
 // The last piece is off by `slip`, unless that's a weight that no piece can have.
@@ -221,19 +310,28 @@ fn Model.certify(edit self, turn: Turn, plate: Piece, heat: Heat) {
     none
   }
 
-  body = shop.certificate_json(heat.name, turn.note)
-  (reply, _) = turn.post("/plates/{plate.id}/certificates", body, refusal, "attached") else return
-  @change(piece => piece.plate_id == plate.id, item => item.certificates.push(reply.text_at("id")))
+  paper = turn.paper(heat)
+  path = "/plates/{plate.id}/certificates"
+  (reply, stamp) = turn.post(path, json.encode(paper), refusal, "attached") else return
+  certificate = paper.attached_as(reply.text_at("id"), stamp)
+  @change(piece => piece.plate_id == plate.id, item => item.certificates.push(certificate))
+  expect json.decode_strict<Certificate>(reply.body) == certificate
 }
 
-fn Model.withdraw(edit self, turn: Turn, plate: Item) {
-  id = plate.certificates.first() else return
-  path = "/plates/{plate.piece.id}/certificates/{id}/withdraw"
-  _ = turn.post(path, turn.why(), none, "withdrawn")
+fn Model.withdraw(edit self, turn: Turn, plate_id: Str, certificate: Certificate) {
+  refusal: Text? = if certificate.withdrawn is none { none } else { "withdrawn" }
+  path = "/plates/{plate_id}/certificates/{certificate.id}/withdraw"
+  (reply, stamp) = turn.post(path, turn.why(), refusal, "withdrawn") else return
+  withdrawn = Certificate { ..certificate, withdrawn: turn.correction(stamp) }
   @change(
-    piece => piece.plate_id == plate.piece.id,
-    item => item.certificates.retain(other => other != id),
+    piece => piece.plate_id == plate_id,
+    item => {
+      item.certificates =
+        item.certificates.map(it => if it.id == withdrawn.id { withdrawn } else { it })
+    },
   )
+
+  expect json.decode_strict<Certificate>(reply.body) == withdrawn
 }
 
 fn Model.void_plate(edit self, turn: Turn, plate: Piece) {
@@ -243,8 +341,16 @@ fn Model.void_plate(edit self, turn: Turn, plate: Piece) {
     else => none
   }
 
-  _ = turn.post("/plates/{plate.id}/void", turn.why(), refusal, "voided") else return
-  @change(piece => piece.id == plate.id, item => { item.piece.status = "voided" })
+  (reply, stamp) = turn.post("/plates/{plate.id}/void", turn.why(), refusal, "voided") else return
+  @change(
+    piece => piece.id == plate.id,
+    item => {
+      item.piece.status = "voided"
+      item.voided = turn.correction(stamp)
+    },
+  )
+
+  @expect_plate(plate.id, reply)
 }
 
 fn Model.correct_heat(edit self, turn: Turn, plate: Item, heat: Heat) {
@@ -253,7 +359,7 @@ fn Model.correct_heat(edit self, turn: Turn, plate: Item, heat: Heat) {
     "voided"
   } else if new_heat == plate.piece.heat {
     "same_heat"
-  } else if not plate.certificates.is_empty() {
+  } else if not plate.in_force().is_empty() {
     "has_certificates"
   } else {
     none
@@ -261,21 +367,28 @@ fn Model.correct_heat(edit self, turn: Turn, plate: Item, heat: Heat) {
 
   id = plate.piece.id
   body = json.object().put("heat", heat.name).put("reason", turn.note).finish()
-  earlier = turn.client.get("/plates/{id}").int_at("former_heats.size")
-  _ = turn.post("/plates/{id}/heat", body, refusal, "former_heats.{earlier}.corrected") else return
+  stamp_path = "former_heats.{plate.former_heats.size}.corrected"
+  (reply, stamp) = turn.post("/plates/{id}/heat", body, refusal, stamp_path) else return
+  former = FormerHeat { heat: plate.piece.heat, corrected: turn.correction(stamp) }
+  @change(piece => piece.id == id, item => item.former_heats.push(former))
   @change(piece => piece.plate_id == id, item => { item.piece.heat = new_heat })
+  @expect_plate(id, reply)
 }
 
 fn Model.run(edit self, turn: Turn, step: Step) {
   match step {
-    :register(heat, grams) => @register(turn, heat, grams)
+    :register(heat, grams, certified_for) => @register(turn, heat, grams, certified_for)
     :cut(n, shares) => {
       parent = pick(@items.filter(item => item.piece.refusal_to_cut() is none), n) else return
       @cut(turn, parent, shares, :remnant, 0)
     }
     :try_cut(n, shares, rest, slip) => @cut(turn, pick(@items, n) else return, shares, rest, slip)
     :certify(n, heat) => @certify(turn, @plate(n).piece, heat)
-    :withdraw(n) => @withdraw(turn, @plate(n))
+    :withdraw(n) => {
+      attached = @plates().flat_map(plate => plate.certificates.map(it => (plate.piece.id, it)))
+      (plate_id, certificate) = pick(attached, n) else return
+      @withdraw(turn, plate_id, certificate)
+    }
     :void_cut(n) => @void_cut(turn, pick(@cuts, n) else return)
     :void_plate(n) => @void_plate(turn, @plate(n).piece)
     :correct_heat(n, heat) => @correct_heat(turn, @plate(n), heat)
@@ -294,12 +407,15 @@ fn expect_list(client: TestClient, path: Str, pieces: [Piece]) {
 }
 
 fn Model.expect_same(self, client: TestClient) {
-  plates = @pieces().filter(piece => piece.kind == "plate")
   for heat in Heat.all {
-    expected = plates
-      .filter(plate => plate.heat == heat.name.upper_ascii())
-      .flat_map(plate => @pieces().filter(piece => piece.plate_id == plate.id))
-    expect_list(client, "/pieces?heat={heat.name}&", expected)
+    plates = @plates().filter(plate => plate.piece.heat == heat.name.upper_ascii())
+    expect_list(client, "/pieces?heat={heat.name}&", plates.flat_map(it => @family(it.piece.id)))
+  }
+
+  for plate in @plates() {
+    id = plate.piece.id
+    @expect_plate(id, client.get("/plates/{id}"))
+    expect_list(client, "/plates/{id}/pieces?", @family(id))
   }
 
   for cut in @cuts {
@@ -310,14 +426,13 @@ fn Model.expect_same(self, client: TestClient) {
     id = item.piece.id
     shown = client.get("/pieces/{id}")
     expect json.decode<Piece>(shown.body) == item.piece
-    expect List.filled_by(
-      shown.int_at("certificates.size"),
-      i => shown.text_at("certificates.{i}.id"),
-    ) == item.certificates
+    expect json.decode_strict<List<Certificate>>(shown.json_at("certificates")) == item.in_force()
 
     lineage = @items.filter(other => item.ancestors.has(other.piece.id)) + [item]
-    expect json.decode_strict<List<TraceStep>>(client.get("/pieces/{id}/trace").json_at("lineage"))
-      == lineage.map(step => TraceStep { piece: step.piece, recorded: step.recorded })
+    expect json.decode_strict<Trace>(client.get("/pieces/{id}/trace").body) == Trace {
+      lineage: lineage.map(step => TraceStep { piece: step.piece, recorded: step.recorded }),
+      certificates: item.in_force(),
+    }
   }
 }
 
@@ -342,6 +457,40 @@ type Day = List<Step> where it.size <= 40
 
 test "the server agrees with a plain model, after a restart too" (steps: Day) with scenarios {
   set_time_limit(5m)
-  opening: List<Step> = [:register(:h1, 18_007), :cut(0, [Share { kind: :remnant, percent: 33 }])]
+  opening: List<Step> = [
+    :register(:h1, 18_007, none),
+    :cut(0, [Share { kind: :remnant, percent: 33 }]),
+  ]
   with_shop(shop => run_day(shop, opening + steps))
+}
+
+// A generated day seldom has all of these, and a quick run tries only a few days.
+test "the server agrees with the model on a day of mistakes" with scenarios {
+  shares: Shares =
+    [:part, :remnant, :scrap, :part, Kind.remnant].map(kind => Share { kind, percent: 17 })
+  with_shop(shop => run_day(shop, [
+    :register(:h1, 942_503, :h1),
+    :register(:h1, 1, :h2),
+    :try_cut(0, shares, :scrap, -1),
+    :try_cut(0, shares, :scrap, 1),
+    :cut(0, shares),
+    :cut(1, shares),
+    :void_cut(1),
+    :void_cut(0),
+    :void_cut(0),
+    :cut(1, shares),
+    :certify(0, :h1),
+    :withdraw(1),
+    :withdraw(1),
+    :correct_heat(0, :h2),
+    :withdraw(0),
+    :correct_heat(0, :h2),
+    :correct_heat(0, :h1),
+    :certify(0, :h1),
+    :register(:h1, 1_000_000_000, none),
+    :void_plate(1),
+    :void_plate(0),
+    :register(:h2, 1, :h2),
+    :cut(0, shares),
+  ]))
 }
