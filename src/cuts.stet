@@ -7,7 +7,7 @@ import server/verbs { Verbs }
 import ./access { Why }
 import ./records { Correction, Cut, Kg, Kind, Label, Piece, Weight }
 import ./replies { CorrectionReply, PieceReply, StampReply }
-import ./state { database, grams_added_by, State }
+import ./state { database, grams_added_by, Pieces, State }
 
 pub fn add_routes(edit router: http.Router<Text>) {
   router.read("GET /cuts/:id", show)
@@ -73,6 +73,14 @@ spec fn count_as(piece: Piece, cut_id: Text, sent: Output) -> Int {
   if is_as_sent and piece.made_by == cut_id { 1 } else { 0 }
 }
 
+// Whether this plate's uncut pieces have gained so many grams, and no other plate's have changed.
+spec fn adds_to_plate(plate_id: Text, before: Pieces, after: Pieces, grams: Int) -> Bool {
+  every id: Text {
+    after.sum_change(before, piece => piece.uncut_grams_of(id))
+      == some(if id == plate_id { grams } else { 0 })
+  }
+}
+
 // Returns the new cut's id.
 fn add_cut(edit state: State, edit tx: Tx, parent_id: Str, outputs: Outputs) -> Text {
   claim succeeds
@@ -99,6 +107,7 @@ fn add_cut(edit state: State, edit tx: Tx, parent_id: Str, outputs: Outputs) -> 
   parent = error.found(state.pieces.get(parent_id))
   check_cut(parent, outputs)
 
+  spec own_plate = parent.plate_id
   cut_id = tx.new_id()
   state.cuts.insert(cut_id, Cut { parent_id, weight: parent.weight, recorded })
   state.pieces.put(parent_id, Piece { ..parent, status: :cut(cut_id) })
@@ -112,6 +121,12 @@ fn add_cut(edit state: State, edit tx: Tx, parent_id: Str, outputs: Outputs) -> 
       == outputs[..done].sum(output => output.weight_kg).units
     invariant state.pieces.sum_change(start, piece => piece.uncut_grams())
       == some(outputs[..done].sum(output => output.weight_kg).units)
+    invariant adds_to_plate(
+      own_plate,
+      start,
+      state.pieces,
+      outputs[..done].sum(output => output.weight_kg).units,
+    )
     invariant state.pieces.sum_change(start, _ => 1) == some(done)
     invariant every sent: Output {
       state.pieces.sum_change(start, piece => count_as(piece, cut_id, sent))
@@ -158,7 +173,15 @@ fn void_cut(edit state: State, id: Str, voided: Correction) {
 fn void_pieces_of(edit state: State, cut_id: Str) -> Kg {
   var total: Kg = 0
   spec start = state.pieces
-  for id in state.pieces.all_with_key(it => it.made_by, cut_id).keys() {
+  ids = state.pieces.all_with_key(it => it.made_by, cut_id).keys()
+  for done, id in ids {
+    invariant every i in 0..done { state.pieces.row(ids[i])?.status == :voided }
+    invariant if (old state).pieces_lead_to_plates()
+        and state.cuts.row(cut_id) is some(cut)
+        and start.row(cut.parent_id) is some(parent) {
+      adds_to_plate(parent.plate_id, start, state.pieces, -total.units)
+    }
+
     invariant state.pieces.sum_change(start, piece => piece.uncut_grams()) == some(-total.units)
     invariant every key: Text {
       state.pieces.row(key) == start.row(key)

@@ -65,6 +65,10 @@ pub fn Piece.uncut_grams(self) -> Int {
   if @status is :uncut { @weight.units } else { 0 }
 }
 
+pub spec fn Piece.uncut_grams_of(self, plate_id: Text) -> Int {
+  if @plate_id == plate_id and @status is :uncut { @weight.units } else { 0 }
+}
+
 // `weight` is the parent's.
 pub data Cut { parent_id: Text, weight: Weight, recorded: Stamp, voided: Correction? = none }
 

@@ -67,7 +67,8 @@ pub State is saved_state.Stored {
     // Who may do what.
 
     by_admin = people.all_changes(before.people, (_, _, _) => tx.role >= admin_role)
-    tx.guard_rule("only an admin gives out jobs", by_admin)
+    kept_by_admin = tx.keeps_rule("only an admin gives out jobs", by_admin)
+    proved require kept_by_admin
 
     is_operator = before.has_job(tx.user_id, :operator)
     is_inspector = before.has_job(tx.user_id, :inspector)
@@ -238,8 +239,8 @@ pub State is saved_state.Stored {
     })
 
     tx.guard_rule("a void cut's pieces are all void", voids_pieces)
-
     if not tx.skips_proof {
+      proved require if before.pieces_lead_to_plates() { voids_pieces }
       proved require if before.cuts_hold_their_parents() { after.cuts_hold_their_parents() }
     }
 
@@ -259,7 +260,8 @@ pub State is saved_state.Stored {
       tx.keeps_rule("the uncut pieces add up to the plates' weight", shop_balances)
     proved require kept_shop_balances
 
-    // The same for each plate by itself. No proof was found for this one.
+    // The same for each plate by itself. No proof was found for `totals_match` across a loop, so
+    // the rule is stated twice: once to be checked on every change, and once to be proved.
     plates_balance = pieces.totals_match(
       before.pieces,
       key: piece => piece.plate_id,
@@ -269,6 +271,9 @@ pub State is saved_state.Stored {
       total: plate => plate.grams(),
     )
     tx.guard_rule("a plate's uncut pieces add up to its weight", plates_balance)
+    if not tx.skips_proof {
+      proved require if before.pieces_lead_to_plates() { after.balances_each_plate_since(before) }
+    }
 
     // Every piece leads back to its plate.
 
@@ -385,6 +390,14 @@ pub spec fn State.pieces_lead_to_plates(self) -> Bool {
 pub spec fn State.keeps_pieces_of(self, earlier: State) -> Bool {
   every id: Text {
     if earlier.pieces.row(id) is some(piece) { @pieces.row(id)?.plate_id == piece.plate_id }
+  }
+}
+
+// Whether each plate's uncut pieces have gained or lost just as much weight as the plate has.
+spec fn State.balances_each_plate_since(self, before: State) -> Bool {
+  every id: Text {
+    @pieces.sum_change(before.pieces, piece => piece.uncut_grams_of(id))
+      == some((@plates.row(id)?.grams() else 0) - (before.plates.row(id)?.grams() else 0))
   }
 }
 
