@@ -12,7 +12,7 @@
 3. Every piece shows the heat number and certificates of the plate that it came from, including those attached later.
 4. A search by heat finds every piece of that heat, and no other.
 5. No piece carries a certificate in force for another heat.
-6. Nothing that was recorded is lost. A mistake is corrected by an entry that says who, when and why.
+6. Nothing that was recorded is lost, and every entry says who made it and when. A mistake is corrected by an entry that says who, when and why.
 7. Only clerks register plates, only operators record cuts, and only inspectors attach certificates later or correct entries.
 
 ## Other rules
@@ -20,7 +20,8 @@
 - A cut has at most 5,000 pieces. It needn't have one of each kind, and no piece may weigh nothing.
 - A plate has at most 200 certificates, counting withdrawn ones, and a certificate has 1 to 100 results. It's stored as data, with no scan of the paper.
 - A label, a reason and each text of a certificate take at most 200 bytes.
-- Searches and lists include pieces that were cut or voided, and show that in `status`. A piece that's cut while a client is paging may be missing from the later pages if its plate was already passed.
+- Searches and lists include pieces that were cut or voided, and show that in `status`. A piece that's made while a client is paging, or whose plate is corrected to that heat meanwhile, may be missing if its plate was already passed.
+- A plate's list refuses an `after` from another plate. A search by heat takes any piece's id, since that piece's heat may have been corrected since the last page, so a cursor from another search can skip pieces.
 - A wrong weight or label is corrected by voiding the entry and making it again, which gives its pieces new ids. Voiding and withdrawing can't be undone.
 - Nothing notices a plate or a certificate that's entered twice, unless both requests have the same idempotency key.
 - An admin has no job until one is given, and may give themselves any. An admin sets people's first passwords and resets them, so could sign in as them.
