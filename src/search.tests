@@ -43,6 +43,14 @@ test "a plate's list refuses a cursor from another plate, which would skip its p
   })
 }
 
+test "a search refuses a cursor from another heat, which would skip its pieces" with scenarios {
+  with_shop(shop => {
+    for heat in ["H1", "H2", "H2"] { _ = shop.plate(heat, "9") }
+    cursor = shop.inspector.get("/pieces?heat=H2&limit=1").text_at("next")
+    expect shop.inspector.get("/pieces?heat=H1&after={cursor}").status() == 400
+  })
+}
+
 test "a search goes on from a piece that has since left the heat" with scenarios {
   with_shop(shop => {
     (mistyped, plate) = (shop.plate("H1", "9"), shop.plate("H1", "9"))
