@@ -406,8 +406,19 @@ fn expect_list(client: TestClient, path: Str, pieces: [Piece]) {
   }
 }
 
+// A search takes a cursor only from a plate that has or once had its heat.
+fn Model.expect_cursors(self, client: TestClient, heat: Str) {
+  for plate in @plates() {
+    last = @family(plate.piece.id).last() else panic("a plate is in its own family")
+    was_listed = plate.piece.heat == heat or plate.former_heats.any(it => it.heat == heat)
+    expect client.get("/pieces?heat={heat}&after={last.id}").status()
+      == if was_listed { 200 } else { 400 }
+  }
+}
+
 fn Model.expect_same(self, client: TestClient) {
   for heat in Heat.all {
+    @expect_cursors(client, heat.name.upper_ascii())
     plates = @plates().filter(plate => plate.piece.heat == heat.name.upper_ascii())
     expect_list(client, "/pieces?heat={heat.name}&", plates.flat_map(it => @family(it.piece.id)))
   }

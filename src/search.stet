@@ -29,7 +29,7 @@ fn by_heat(_: SignedIn<Text>, request: Request, search: Search, paging: Paging) 
 }
 
 fn heat_page(state: State, heat: Heat, paging: Paging) -> Page {
-  claim succeeds == (paging.after is none or paging.after is some(id) and state.pieces.has(id))
+  claim succeeds == is_cursor_of(paging.after, :heat(heat), state)
   claim if succeeds { result.is_page_of(:heat(heat), state, paging.after) }
   claim if succeeds { result.fills(paging.limit) }
 
@@ -66,9 +66,7 @@ fn by_plate(_: SignedIn<Text>, request: Request, id: Str, paging: Paging) -> Pag
 
 fn plate_page(state: State, plate_id: Str, paging: Paging) -> Page {
   claim succeeds
-    == (state.plates.has(plate_id)
-      and (paging.after is none
-        or paging.after is some(id) and state.pieces.row(id)?.plate_id == plate_id))
+    == (state.plates.has(plate_id) and is_cursor_of(paging.after, :plate(plate_id), state))
   claim if succeeds { result.is_page_of(:plate(plate_id), state, paging.after) }
   claim if succeeds { result.fills(paging.limit) }
 

@@ -11,6 +11,17 @@ spec fn is_in(id: Text, listing: Listing, state: State) -> Bool {
   }
 }
 
+// Whether a client could have been given this cursor by this list, whose plates may have been
+// corrected since. Any other has to be refused, or the pieces before it would be left out unseen.
+spec fn is_cursor_of(after: Text?, listing: Listing, state: State) -> Bool {
+  id = after else return true
+  state.pieces.row(id) is some(piece) and match listing {
+    :heat(heat) => state.plates.row(piece.plate_id) is some(plate)
+      and (plate.heat == heat or any former in plate.former_heats { former.heat == heat })
+    :plate(plate_id) => piece.plate_id == plate_id
+  }
+}
+
 // The order of pieces, which is by plate and then by id.
 spec fn precedes(first_id: Text, second_id: Text, state: State) -> Bool {
   state.pieces.row(first_id) is some(first)
