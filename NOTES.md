@@ -21,7 +21,7 @@
 - A plate has at most 200 certificates, counting withdrawn ones, and a certificate has 1 to 100 results. It's stored as data, with no scan of the paper.
 - A label, a reason and each text of a certificate take at most 200 bytes.
 - Searches and lists include pieces that were cut or voided, and show that in `status`. A piece that's made while a client is paging, or whose plate is corrected to that heat meanwhile, may be missing if its plate was already passed.
-- A plate's list refuses an `after` from another plate. A search by heat takes any piece's id, since that piece's heat may have been corrected since the last page, so a cursor from another search can skip pieces.
+- A plate's list refuses an `after` from another plate, and a search refuses one from a plate that never had its heat. Any other piece's id is taken as a place in the list, whichever reply it came from.
 - A wrong weight or label is corrected by voiding the entry and making it again, which gives its pieces new ids. Voiding and withdrawing can't be undone.
 - Nothing notices a plate or a certificate that's entered twice, unless both requests have the same idempotency key.
 - An admin has no job until one is given, and may give themselves any. An admin sets people's first passwords and resets them, so could sign in as them.

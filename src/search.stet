@@ -34,6 +34,10 @@ fn heat_page(state: State, heat: Heat, paging: Paging) -> Page {
   claim if succeeds { result.fills(paging.limit) }
 
   start_plate = plate_of_cursor(state, paging.after)
+  if start_plate is some(id) and not has_had_heat(state, id, heat) {
+    fail error.with_field(error.bad_request("isn't a piece of this heat"), "after")
+  }
+
   var found = List<PieceReply>()
   for plate in state.plates.all_with_key(it => it.heat, heat).from(start_plate else "") {
     invariant found.size <= paging.limit
@@ -56,6 +60,12 @@ fn heat_page(state: State, heat: Heat, paging: Paging) -> Page {
   }
 
   page_of(found, paging.limit)
+}
+
+// A former heat counts, since the cursor's plate may have been corrected since the last page.
+fn has_had_heat(state: State, plate_id: Str, heat: Heat) -> Bool {
+  state.plates.get(plate_id) is some(plate)
+    and (plate.heat == heat or plate.former_heats.any(former => former.heat == heat))
 }
 
 fn by_plate(_: SignedIn<Text>, request: Request, id: Str, paging: Paging) -> Page {
