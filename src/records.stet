@@ -41,6 +41,10 @@ pub fn Plate.grams(self) -> Int {
   if @voided is none { @weight.units } else { 0 }
 }
 
+pub spec fn Plate.has_had(self, heat: Text) -> Bool {
+  @heat == heat or any former in @former_heats { former.heat == heat }
+}
+
 pub type Kind = plate | part | remnant | scrap
 
 // `cut` has the id of the cut that used the piece up. A voided piece was entered by mistake.

@@ -16,8 +16,7 @@ spec fn is_in(id: Text, listing: Listing, state: State) -> Bool {
 spec fn is_cursor_of(after: Text?, listing: Listing, state: State) -> Bool {
   id = after else return true
   state.pieces.row(id) is some(piece) and match listing {
-    :heat(heat) => state.plates.row(piece.plate_id) is some(plate)
-      and (plate.heat == heat or any former in plate.former_heats { former.heat == heat })
+    :heat(heat) => state.plates.row(piece.plate_id) is some(plate) and plate.has_had(heat)
     :plate(plate_id) => piece.plate_id == plate_id
   }
 }
@@ -81,6 +80,13 @@ spec fn follows_cursors(visits: [Visit], listing: Listing) -> Bool {
         and visits[i].state.keeps_pieces_of(visits[i - 1].state)
         and visits[i].page.is_page_of(listing, visits[i].state, visits[i - 1].page.next)
     }
+}
+
+// A recall is never cut short: a page's `next` is accepted, whatever has been recorded since.
+pub proof fn next_stays_valid(visit: Visit, listing: Listing, after: Text?, later: State) {
+  require visit.page.is_page_of(listing, visit.state, after)
+  require later.keeps_pieces_of(visit.state), later.keeps_heats_of(visit.state)
+  claim is_cursor_of(visit.page.next, listing, later)
 }
 
 // A recall misses nothing: by the last page, the client has seen every piece that was of the heat

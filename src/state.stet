@@ -113,6 +113,9 @@ pub State is saved_state.Stored {
 
     kept_plates_stay = tx.keeps_rule("a plate is never removed or rewritten", plates_stay)
     proved require kept_plates_stay
+    if not tx.skips_proof {
+      proved require after.keeps_heats_of(before)
+    }
 
     pieces_stay = pieces.all_changes(before.pieces, (_, old_piece, new_piece) => {
       was = old_piece else return true
@@ -390,6 +393,16 @@ pub spec fn State.pieces_lead_to_plates(self) -> Bool {
 pub spec fn State.keeps_pieces_of(self, earlier: State) -> Bool {
   every id: Text {
     if earlier.pieces.row(id) is some(piece) { @pieces.row(id)?.plate_id == piece.plate_id }
+  }
+}
+
+// Whether every earlier plate still has each of its heats, as its present one or a former one. That
+// too is so after any change.
+pub spec fn State.keeps_heats_of(self, earlier: State) -> Bool {
+  every id: Text, heat: Text {
+    if earlier.plates.row(id) is some(was) and was.has_had(heat) {
+      @plates.row(id) is some(plate) and plate.has_had(heat)
+    }
   }
 }
 
