@@ -1,4 +1,4 @@
-import server/scenarios { anonymous, kill, start }
+import server/scenarios { TestClient, anonymous, kill, start }
 import ./shop { signed_in, new_person, with_server }
 
 test "an admin adds a person, who can log in after a crash" with scenarios {
@@ -73,5 +73,21 @@ test "a person changes their password, and an admin resets it" with scenarios {
     expect admin.put("/people/{id}/password", `{"password":"a fresh start"}`).status() == 204
     expect login_status("ann", "only ann knows") == 401
     expect login_status("ann", "a fresh start") == 200
+  })
+}
+
+// Restarts the server with the settings that add an admin, who then logs in.
+fn start_with_admin(name: Str) -> TestClient {
+  start(["ADMIN_NAME={name}", "ADMIN_PASSWORD={name} password"])
+  signed_in(name)
+}
+
+test "an admin who has left is shut out by a new one" with scenarios {
+  with_server(() => {
+    gone = signed_in("admin")
+    id = gone.get("/people").text_at("people.0.id")
+    expect start_with_admin("bea").post("/people/{id}/disable", "").status() == 204
+    expect gone.put("/people/{id}/jobs", `{"jobs":["inspector"]}`).status() == 401
+    expect login_status("admin", "admin password") == 403
   })
 }
