@@ -1,5 +1,5 @@
 import server/scenarios { TestClient, anonymous, kill, start }
-import ./shop { signed_in, new_person, with_server }
+import ./shop { hire, signed_in, new_person, with_server }
 
 test "an admin adds a person, who can log in after a crash" with scenarios {
   with_server(() => {
@@ -89,5 +89,45 @@ test "an admin who has left is shut out by a new one" with scenarios {
     expect start_with_admin("bea").post("/people/{id}/disable", "").status() == 204
     expect gone.put("/people/{id}/jobs", `{"jobs":["inspector"]}`).status() == 401
     expect login_status("admin", "admin password") == 403
+  })
+}
+
+// The server is restarted with one of a few admins' names, or the newest admin adds a person.
+type Arrival = admin(Int) | person
+type Arrivals = List<Arrival> where it.size <= 6
+
+test "the newest admin can shut out anyone else, and nobody can shut them out" (arrivals: Arrivals)
+    with scenarios {
+  with_server(() => {
+    var names: List<Text> = ["admin"], newest: Text = "admin"
+    for i, arrival in arrivals {
+      match arrival {
+        :admin(n) => {
+          name = "admin{n.floor_mod(3)}"
+          _ = start_with_admin(name)
+          if not names.has(name) { newest = name }
+          names.push_unique(name)
+        }
+        :person => {
+          _ = hire(signed_in(newest), "person{i}", ["inspector"])
+          names.push("person{i}")
+        }
+      }
+    }
+
+    admin = signed_in(newest)
+    people = json.decode<PeopleReply>(admin.get("/people").body).people
+    ids = Map.of(people, person => (person.name, person.id))
+    password = `{"password":"a fresh start"}`
+    for name in names.filter(it => it != newest) {
+      other = signed_in(name)
+      expect other.post("/people/{ids[newest]}/disable", "").status() == 403
+      expect other.put("/people/{ids[newest]}/password", password).status() == 403
+
+      expect admin.put("/people/{ids[name]}/password", password).status() == 204
+      expect admin.post("/people/{ids[name]}/disable", "").status() == 204
+      expect other.get("/pieces?heat=H1").status() == 401
+      expect login_status(name, "a fresh start") == 403
+    }
   })
 }
