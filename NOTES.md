@@ -25,4 +25,5 @@
 - A wrong weight or label is corrected by voiding the entry and making it again, which gives its pieces new ids. Voiding and withdrawing can't be undone.
 - Nothing notices a plate or a certificate that's entered twice, unless both requests have the same idempotency key.
 - An admin has no job until one is given, and may give themselves any. An admin sets people's first passwords and resets them, so could sign in as them.
+- An admin can't disable themselves or a later admin, or reset those passwords. Adding an admin leaves the earlier ones in place until they're disabled.
 - People are disabled and never removed, so their names stay on their entries.

@@ -23,13 +23,17 @@ pub fn add_routes(edit router: http.Router<Text>) {
   })
 }
 
-// Adds the admin whom the settings name, unless an earlier run has.
+// Adds the admin whom the settings name, unless an earlier run has. An admin manages only those
+// with a lower role, so each new one outranks the rest, and can shut out one who has left.
 pub fn add_admin() {
+  var role = admin_role
+  for member in database.members().list().items { role = max(role, member.role + 1) }
+
   members.add_admin_from_env_with(
     "ADMIN_NAME",
     "ADMIN_PASSWORD",
     database,
-    admin_role,
+    role,
     (draft, admin) => {
       draft.state.people.insert(admin.id, Person { name: admin.name, jobs: [] })
     },

@@ -5,7 +5,7 @@ import server/saved_state { Tx }
 import server/store
 import ./records { Certificate, Correction, Cut, Piece, Plate, Stamp }
 
-// The sign-in library's role for someone who manages accounts. It allows no work on steel.
+// The sign-in library's lowest role for someone who manages accounts. It allows no work on steel.
 pub const admin_role = 1
 
 // A person may hold any number of these, and none of them includes another.
