@@ -82,3 +82,14 @@ test "a withdrawn certificate leaves every piece, and stays on its plate's recor
     expect record.text_at("withdrawn_certificates.0.withdrawn.reason") == "a mistake"
   })
 }
+
+test "a long certificate in Russian is accepted from a client that escapes its letters"
+    with scenarios {
+  with_shop(shop => {
+    text = `\u0416`.repeat(60)
+    results = List.filled(100, "\{\"name\":\"{text}\",\"value\":\"{text}\"}").join(",")
+    body = "\{\"heat\":\"H1\",\"number\":\"1\",\"issuer\":\"mill\",\"results\":[{results}]}"
+    attached = shop.inspector.post("/plates/{shop.plate("H1", "10")}/certificates", body)
+    expect attached.status() == 201 and attached.text_at("results.99.value") == "Ж".repeat(60)
+  })
+}
