@@ -11,7 +11,8 @@ from concurrent.futures import ThreadPoolExecutor
 MAX_PIECES = 5000
 MAX_CERTIFICATES = 200
 DEPTH = 2000
-LONGEST_TEXT = "x" * 200
+# JSON takes six bytes for each of these, in a request or a reply, and no text takes more.
+LONGEST_TEXT = "\x01" * 200
 ADMIN = {"name": "admin", "password": "a long admin password"}
 
 
@@ -27,7 +28,7 @@ def call(token, method, path, body=None):
     headers = {"content-type": "application/json"}
     if token:
         headers["authorization"] = f"Bearer {token}"
-    connection.request(method, path, None if body is None else json.dumps(body), headers)
+    connection.request(method, path, None if body is None else json.dumps(body, indent=4), headers)
     response = connection.getresponse()
     content = response.read()
     connection.close()
@@ -71,6 +72,27 @@ def largest_cut(token):
     assert ok(token, "GET", f"/plates/{plate}")["balance"]["parts_kg"] == 1_000_000
 
 
+def largest_certificate(heat):
+    results = [{"name": LONGEST_TEXT, "value": LONGEST_TEXT}] * 100
+    return {"heat": heat, "number": LONGEST_TEXT, "issuer": LONGEST_TEXT, "results": results}
+
+
+def largest_plate(token):
+    """Gives a plate the most certificates, and makes each correction whose reply shows them all."""
+    heat, why = "H" * 40, {"reason": LONGEST_TEXT}
+    certificate = largest_certificate(heat)
+    plate = {"heat": heat, "weight_kg": 999_999.999, "label": LONGEST_TEXT, "certificate": certificate}
+    path = f"/plates/{ok(token, 'POST', '/plates', plate)['id']}"
+    for _ in range(MAX_CERTIFICATES - 1):
+        ok(token, "POST", f"{path}/certificates", certificate)
+    for shown in ok(token, "GET", path)["certificates"]:
+        assert shown["results"] == certificate["results"]
+        ok(token, "POST", f"{path}/certificates/{shown['id']}/withdraw", why)
+
+    ok(token, "POST", f"{path}/heat", {"heat": "J" * 40, **why})
+    assert len(ok(token, "POST", f"{path}/void", why)["withdrawn_certificates"]) == MAX_CERTIFICATES
+
+
 def deepest_remnant(token):
     """Returns a remnant of many cuts, whose plate got the most certificates afterward."""
     piece = plate = register(token, "DEEP", DEPTH + 1)
@@ -78,10 +100,8 @@ def deepest_remnant(token):
         pieces = [{"kind": "remnant", "weight_kg": left}, {"kind": "part", "weight_kg": 1}]
         piece = ok(token, "POST", f"/pieces/{piece}/cut", {"pieces": pieces})["pieces"][0]["id"]
 
-    results = [{"name": LONGEST_TEXT, "value": LONGEST_TEXT}] * 100
-    certificate = {"heat": "DEEP", "number": LONGEST_TEXT, "issuer": LONGEST_TEXT, "results": results}
     for _ in range(MAX_CERTIFICATES):
-        ok(token, "POST", f"/plates/{plate}/certificates", certificate)
+        ok(token, "POST", f"/plates/{plate}/certificates", largest_certificate("DEEP"))
     return piece
 
 
@@ -100,6 +120,7 @@ try:
     token = admin["token"]
     ok(token, "PUT", f"/people/{admin['id']}/jobs", {"jobs": ["clerk", "operator", "inspector"]})
     largest_cut(token)
+    largest_plate(token)
     remnant = deepest_remnant(token)
     race(token)
 
