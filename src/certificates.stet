@@ -10,8 +10,12 @@ import ./records { Certificate, Line, Stamp, TestResult, TestResults, TypedHeat,
 import ./replies { CorrectionReply, StampReply }
 import ./state { database, State }
 
+// For a route whose body may hold a certificate. That has 40 KB of text at most, and JSON may take
+// six bytes for each of those.
+pub const room_for_one = http.Options { max_body: 300_000 }
+
 pub fn add_routes(edit router: http.Router<Text>) {
-  router.write("POST /plates/:id/certificates", attach)
+  router.with(room_for_one, group => group.write("POST /plates/:id/certificates", attach))
   router.write("POST /plates/:id/certificates/:certificate_id/withdraw", withdraw)
 }
 

@@ -13,8 +13,9 @@ pub fn add_routes(edit router: http.Router<Text>) {
   router.read("GET /cuts/:id", show)
   router.write("POST /cuts/:id/void", void)
 
-  // A sheet may be nested with thousands of small parts.
-  router.with(http.Options { max_body: 2_000_000, cpu: 2s }, group => {
+  // A sheet may be nested with thousands of small parts. JSON may take six bytes for each byte of
+  // their labels, which comes to 6 MB.
+  router.with(http.Options { max_body: 8_000_000, cpu: 2s }, group => {
     group.write("POST /pieces/:id/cut", record)
   })
 }

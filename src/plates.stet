@@ -11,7 +11,7 @@ import ./replies { CorrectionReply, StampReply }
 import ./state { database, State }
 
 pub fn add_routes(edit router: http.Router<Text>) {
-  router.write("POST /plates", register)
+  router.with(certificates.room_for_one, group => group.write("POST /plates", register))
   router.read("GET /plates/:id", show)
   router.write("POST /plates/:id/void", void)
   router.write("POST /plates/:id/heat", correct_heat)
