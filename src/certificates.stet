@@ -65,6 +65,12 @@ pub fn add(
       and (old state).certificates.count_in(:under(plate_id)) < 200)
   claim if succeeds { is_saved_as(state, plate_id, result, new) }
 
+  // It's a new one, and no other is added with it.
+  claim if succeeds {
+    not (old state).certificates.has((plate_id, result))
+      and state.certificates.sum_change(old state.certificates, _ => 1) == some(1)
+  }
+
   plate = state.plate_in_force(plate_id)
   heat = heat_of(new.heat)
   if heat != plate.heat {

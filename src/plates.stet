@@ -36,6 +36,7 @@ fn register(caller: SignedIn<Text>, request: Request, new: NewPlate) -> Response
 // Returns the new plate's id.
 fn add_plate(edit state: State, edit tx: Tx, new: NewPlate) -> Text {
   claim if (old state).has_job(old tx.user_id, :clerk) and new.certificate is none { succeeds }
+  claim if succeeds { not (old state).plates.has(result) }
   claim if succeeds {
     state.plates.row(result) is some(plate)
       and plate.heat == new.heat.upper_ascii()
@@ -48,6 +49,12 @@ fn add_plate(edit state: State, edit tx: Tx, new: NewPlate) -> Text {
 
   claim if succeeds and new.certificate is some(sent) {
     any id: Text { certificates.is_saved_as(state, result, id, sent) }
+  }
+
+  // It gets no certificate that wasn't sent.
+  claim if succeeds {
+    state.certificates.sum_change(old state.certificates, _ => 1)
+      == some(if new.certificate is none { 0 } else { 1 })
   }
 
   registered = access.stamp_as(state, tx, :clerk)

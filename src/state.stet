@@ -342,13 +342,13 @@ fn has_stamp(correction: Correction?, stamp: Stamp?) -> Bool {
 
 pub fn State.has_certificate_in_force(self, plate_id: Str) -> Bool {
   // A route and a rule both call this, so only this claim would notice a mistake in it.
-  claim every id: Text {
-    if @certificates.row((plate_id, id)) is some(certificate) and certificate.withdrawn is none {
-      result
-    }
+  claim result == any id: Text {
+    @certificates.row((plate_id, id)) is some(certificate) and certificate.withdrawn is none
   }
 
-  @certificates.all().under(plate_id).values().any(certificate => certificate.withdrawn is none)
+  rows = @certificates.all().under(plate_id).to_list()
+  prove every row in rows { @certificates.row((plate_id, row.0.1)) == row.1 }
+  rows.any(((_, certificate)) => certificate.withdrawn is none)
 }
 
 fn State.is_cut_void(self, id: Str) -> Bool {
