@@ -23,7 +23,7 @@
 - Searches and lists include pieces that were cut or voided, and show that in `status`. A piece that's made while a client is paging, or whose plate is corrected to that heat meanwhile, may be missing if its plate was already passed.
 - A plate's list refuses an `after` from another plate, and a search refuses one from a plate that never had its heat. Any other piece's id is taken as a place in the list, whichever reply it came from.
 - A wrong weight or label is corrected by voiding the entry and making it again, which gives its pieces new ids. Voiding and withdrawing can't be undone.
-- Nothing notices a plate or a certificate that's entered twice, unless both requests have the same idempotency key.
+- Nothing notices a plate or a certificate that's entered twice, unless one person sends both within a day, with the same idempotency key.
 - An admin has no job until one is given, and may give themselves any. An admin sets people's first passwords and resets them, so could sign in as them.
 - An admin can't disable themselves or a later admin, or reset those passwords. Adding an admin leaves the earlier ones in place until they're disabled.
 - People are disabled and never removed, so their names stay on their entries.

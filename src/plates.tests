@@ -1,4 +1,4 @@
-import server/scenarios { anonymous }
+import server/scenarios { anonymous, wait }
 import ./shop { all_pages, is_error, plate_json, why, with_shop }
 
 test "a clerk registers a plate, and anyone who is signed in sees it" with scenarios {
@@ -21,6 +21,18 @@ test "only a clerk registers a plate" with scenarios {
     for person in [shop.admin, shop.operator, shop.inspector] {
       expect person.post("/plates", plate_json("H1", "10")).status() == 403
     }
+  })
+}
+
+test "a retry with the same key registers no second plate, for a day" with scenarios {
+  with_shop(shop => {
+    clerk = shop.clerk.with_header("idempotency-key", "delivery-1")
+    first = clerk.post("/plates", plate_json("H1", "10")).text_at("id")
+    wait(23h)
+    expect clerk.post("/plates", plate_json("H1", "10")).text_at("id") == first
+    wait(2h)
+    second = clerk.post("/plates", plate_json("H1", "10")).text_at("id")
+    expect all_pages(shop.inspector, "/pieces?heat=H1") == [first, second]
   })
 }
 
