@@ -11,8 +11,8 @@ spec fn is_in(id: Text, listing: Listing, state: State) -> Bool {
   }
 }
 
-// Whether a client could have been given this cursor by this list, whose plates may have been
-// corrected since. Any other has to be refused, or the pieces before it would be left out unseen.
+// Whether the cursor is from a plate that this list has, or had before its heat was corrected. Any
+// other has to be refused, or the pieces before it would be left out unseen.
 spec fn is_cursor_of(after: Text?, listing: Listing, state: State) -> Bool {
   id = after else return true
   state.pieces.row(id) is some(piece) and match listing {
