@@ -1,33 +1,42 @@
 # Notes
 
 ## Open questions
-- **Does a certificate belong to a plate or to a whole heat?** SPEC.md says "its plate's certificates", and two mills can use the same heat number. So it belongs to one plate, and has to be attached to each plate that it covers.
-- **Can a plate be registered before its certificate is at hand?** SPEC.md has plates arrive with one, and has inspectors attach them. A clerk may enter the one that came with the plate, or leave it to an inspector. A plate that has none can still be cut.
-- **Can a part be cut again?** SPEC.md says so only of remnants, so parts and scrap can't be.
-- **Is tracing for inspectors alone?** An operator has to look up a piece to cut it, so everyone who is signed in may read, trace and search.
-- **Should a plate that's entered twice be refused?** Plates of one heat often weigh the same, and SPEC.md gives them no serial number. So a second entry counts as more steel until an inspector voids it. To refuse it, clerks would have to enter a number that's unique to each plate.
-- **Must a search include what's recorded while its pages are read?** It may miss those pieces, so repeat a recall's search once cutting has stopped. The alternative is to refuse the next page whenever the heat's pieces have changed.
-- **Should withdrawn certificates count toward a plate's 200?** They do, to bound its reply. So a plate that has had 200 can never get another, even after its heat is corrected, and has to be voided and entered again.
-- **Should an admin be able to act as someone else?** An admin sets and resets passwords, so could make entries in another person's name, and the records don't show resets or changes of jobs. Preventing it takes a way to reach people directly, such as mail.
+None.
 
 ## Rules that must always hold
 1. A cut's parts, remnants and scrap weigh exactly what its parent did, so no steel appears or vanishes.
 2. No piece is cut twice, even if two operators submit together. Only voiding a mistaken cut frees its parent.
-3. Every piece shows the heat number and certificates of the plate that it came from, including those attached later.
+3. Every piece shows the heat number and certificates of the plate that it came from, including those attached later. Only a shipment's package shows them as they were when it left.
 4. A search by heat finds every piece of that heat, and no other.
 5. No piece carries a certificate in force for another heat.
 6. Nothing that was recorded is lost, and every entry says who made it and when. A mistake is corrected by an entry that says who, when and why.
-7. Only clerks register plates, only operators record cuts, and only inspectors attach certificates later or correct entries.
+7. Only clerks register plates or ship pieces, only operators record cuts, and only inspectors attach certificates later or correct entries, which includes voiding a shipment.
+8. No piece is in two shipments that aren't void, or is both shipped and cut, even if two people submit together.
+9. Nothing ships without a certificate in force, and the pieces, heats and certificates that a shipment went with never change.
+10. A search of shipments by heat finds every one that has steel of that heat, or was sent as having it, and no other.
 
 ## Other rules
+- A certificate belongs to one plate and not to a whole heat, since two mills can use the same heat number. It has to be attached to each plate that it covers.
+- A plate can be registered and cut before it has a certificate. A clerk may enter the one that came with it, or leave that to an inspector.
+- Parts and scrap can't be cut again.
+- Everyone who is signed in may read, trace and search.
 - A heat number is 1 to 40 ASCII characters with no spaces. Case is ignored, and it's shown in upper case.
 - A cut has at most 5,000 pieces. It needn't have one of each kind, and no piece may weigh nothing.
-- A plate has at most 200 certificates, counting withdrawn ones, and a certificate has 1 to 100 results. It's stored as data, with no scan of the paper.
-- A label, a reason and each text of a certificate take at most 200 bytes.
-- Searches and lists include pieces that were cut or voided, and show that in `status`. A piece that's made while a client is paging, or whose plate is corrected to that heat meanwhile, may be missing if its plate was already passed.
-- A plate's list refuses an `after` from another plate, and a search refuses one from a plate that never had its heat. Any other piece's id is taken as a place in the list, whichever reply it came from.
+- A plate has at most 200 certificates, counting withdrawn ones. One that has had 200 can never get another, even after its heat is corrected, and has to be voided and entered again.
+- A certificate has 1 to 100 results. It's stored as data, with no scan of the paper.
+- A label, a reason, a customer, an order and each text of a certificate take at most 200 bytes.
+- Searches and lists include pieces that were cut, shipped or voided, and show that in `status`. A piece that's made while a client is paging, or whose plate is corrected to that heat meanwhile, may be missing if its plate was already passed. So repeat a recall's search once cutting has stopped.
+- A plate's list refuses an `after` from another plate, and a search for pieces refuses one from a plate that never had its heat. Any other piece's id is taken as a place in the list, whichever reply it came from.
 - A wrong weight or label is corrected by voiding the entry and making it again, which gives its pieces new ids. Voiding and withdrawing can't be undone.
-- Nothing notices a plate or a certificate that's entered twice, unless one person sends both within a day, with the same idempotency key.
+- Nothing notices a plate or a certificate that's entered twice, unless one person sends both within a day, with the same idempotency key. A second entry of a plate counts as more steel until an inspector voids it.
+- A shipment has 1 to 5,000 different pieces, each an uncut part, remnant or whole plate. All of them ship or none, and their plates may have at most 200 certificates in force between them.
+- A refused shipment names its first piece at fault, in the order sent: 404 if it's unknown, or else the first that applies of `voided`, `already_cut`, `already_shipped`, `not_shippable` and `no_certificate`. `too_many_certificates` comes only once every piece has passed.
+- A shipped piece can't be cut, and neither its cut nor, if it's a whole plate, its plate can be voided. That's `already_shipped`, unless `has_later_cuts` applies too. Its weight counts in its plate's `shipped_kg` alone.
+- A shipment is outdated just when it isn't void and a certificate that went with it has since been withdrawn. A certificate that's attached later doesn't make it so.
+- Voiding a shipment makes its pieces uncut again, and keeps its package. To correct a package, void it and ship again.
+- A search of shipments by heat goes by the heat that each plate was shipped under and the one that it has now, and not by any that it had before or in between. Void shipments are found too.
+- A filter of shipments that's blank, or that no shipment could match, such as a heat with a space, gets 400. Any shipment's id serves as `after`, and an empty one asks for the first page. A shipment that comes to match while a client is paging is missing if it was already passed.
 - An admin has no job until one is given, and may give themselves any.
+- An admin sets and resets passwords, so can act as someone else. The records don't show resets or changes of jobs.
 - An admin can't disable themselves or a later admin, or reset those passwords. Adding an admin leaves the earlier ones in place until they're disabled.
 - People are disabled and never removed, so their names stay on their entries.
