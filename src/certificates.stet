@@ -127,7 +127,7 @@ pub data CertificateReply is Json {
   withdrawn: CorrectionReply?,
 }
 
-fn reply(id: Str, stored: Certificate) -> CertificateReply {
+pub fn reply(id: Str, stored: Certificate) -> CertificateReply {
   CertificateReply {
     id,
     heat: stored.heat,

@@ -51,6 +51,7 @@ fn check_cut(parent: Piece, outputs: Outputs) {
     :uncut => {}
     :cut(_) => fail error.conflict("this piece has already been cut", code: "already_cut")
     :voided => fail error.conflict("this piece was entered by mistake", code: "voided")
+    :shipped(_) => fail error.conflict("this piece has been shipped", code: "already_shipped")
   }
 
   if parent.kind is :part | :scrap {
@@ -74,10 +75,10 @@ spec fn count_as(piece: Piece, cut_id: Text, sent: Output) -> Int {
   if is_as_sent and piece.made_by == cut_id { 1 } else { 0 }
 }
 
-// Whether this plate's uncut pieces have gained so many grams, and no other plate's have changed.
+// Whether this plate's intact pieces have gained so many grams, and no other plate's have changed.
 spec fn adds_to_plate(plate_id: Text, before: Pieces, after: Pieces, grams: Int) -> Bool {
   every id: Text {
-    after.sum_change(before, piece => piece.uncut_grams_of(id))
+    after.sum_change(before, piece => piece.intact_grams_of(id))
       == some(if id == plate_id { grams } else { 0 })
   }
 }
@@ -120,7 +121,7 @@ fn add_cut(edit state: State, edit tx: Tx, parent_id: Str, outputs: Outputs) -> 
   for done, Output { kind, weight_kg, label } in outputs {
     invariant grams_added_by(cut_id, start, state.pieces)
       == outputs[..done].sum(output => output.weight_kg).units
-    invariant state.pieces.sum_change(start, piece => piece.uncut_grams())
+    invariant state.pieces.sum_change(start, piece => piece.intact_grams())
       == some(outputs[..done].sum(output => output.weight_kg).units)
     invariant adds_to_plate(
       own_plate,
@@ -183,7 +184,7 @@ fn void_pieces_of(edit state: State, cut_id: Str) -> Kg {
       adds_to_plate(parent.plate_id, start, state.pieces, -total.units)
     }
 
-    invariant state.pieces.sum_change(start, piece => piece.uncut_grams()) == some(-total.units)
+    invariant state.pieces.sum_change(start, piece => piece.intact_grams()) == some(-total.units)
     invariant every key: Text {
       state.pieces.row(key) == start.row(key)
         or (start.row(key) is some(was)
@@ -193,18 +194,26 @@ fn void_pieces_of(edit state: State, cut_id: Str) -> Kg {
     }
 
     piece = state.pieces.get(id) else panic("the index has just listed it")
-    if piece.status is not :uncut {
-      fail error.conflict(
-        "one of its pieces was cut again, so void that cut first",
-        code: "has_later_cuts",
-      )
-    }
+    if piece.status is not :uncut { fail why_not_voidable(state, cut_id) }
 
     total += piece.weight
     state.pieces.put(id, Piece { ..piece, status: :voided })
   }
 
   total
+}
+
+// For a cut that has a piece in use. A later cut comes first, even if an earlier piece was shipped.
+fn why_not_voidable(state: State, cut_id: Str) -> error.Error {
+  pieces = state.pieces.all_with_key(it => it.made_by, cut_id).values()
+  if pieces.any(piece => piece.status is :cut(_)) {
+    error.conflict(
+      "one of its pieces was cut again, so void that cut first",
+      code: "has_later_cuts",
+    )
+  } else {
+    error.conflict("one of its pieces has been shipped", code: "already_shipped")
+  }
 }
 
 fn show(_: SignedIn<Text>, request: Request, id: Str) -> CutReply {

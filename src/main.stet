@@ -14,6 +14,7 @@ import ./cuts
 import ./people
 import ./plates
 import ./search
+import ./shipments
 import ./state { admin_role, database }
 import ./tracing
 
@@ -24,6 +25,7 @@ fn add_routes(edit router: http.Router<Text>) {
   certificates.add_routes(edit router)
   tracing.add_routes(edit router)
   search.add_routes(edit router)
+  shipments.add_routes(edit router)
   router.health("/healthz", () => true)
 }
 

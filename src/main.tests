@@ -68,6 +68,8 @@ fn set_up_crew(name: Str) -> Customer {
   _ = shop.void_plate(shop.plate("H1", "2"))
   _ = shop.plate("H1", "2")
   _ = shop.inspector.get("/pieces?heat=H2")
+  _ = shop.ship([shop.certified_plate("H1", "2")], name)
+  _ = shop.certified_plate("H1", "2")
 
   password = "{name}-guest password"
   change = json.object().put("old_password", password).put("password", "a new {password}").finish()
@@ -78,9 +80,10 @@ fn set_up_crew(name: Str) -> Customer {
     staff: [admin],
     staff_only: ["/people/*"],
     refused: [
-      (shop.clerk, "POST /* except /plates /login /logout"),
+      (shop.clerk, "POST /* except /plates /shipments /login /logout"),
       (shop.operator, "POST /* except /pieces/:id/cut /login /logout"),
       (shop.inspector, "POST /plates"),
+      (shop.inspector, "POST /shipments"),
       (shop.inspector, "POST /pieces/:id/cut"),
     ],
   }

@@ -69,7 +69,14 @@ data Certificate is Json {
 }
 
 data FormerHeat is Json { heat: Text, corrected: Correction }
-data Balance is Json { uncut_plate_kg: Kg, parts_kg: Kg, remnants_kg: Kg, scrap_kg: Kg }
+
+data Balance is Json {
+  uncut_plate_kg: Kg,
+  parts_kg: Kg,
+  remnants_kg: Kg,
+  scrap_kg: Kg,
+  shipped_kg: Kg,
+}
 
 data Plate is Json {
   id: Text,
@@ -152,6 +159,7 @@ fn Model.expect_plate(self, id: Str, reply: Reply) {
       parts_kg: @uncut_kg(id, "part"),
       remnants_kg: @uncut_kg(id, "remnant"),
       scrap_kg: @uncut_kg(id, "scrap"),
+      shipped_kg: @family(id).filter(it => it.status == "shipped").sum(it => it.weight_kg),
     },
     certificates: item.in_force(),
     withdrawn_certificates: item.certificates.filter(it => it.withdrawn is not none),

@@ -78,6 +78,10 @@ fn void(caller: SignedIn<Text>, request: Request, id: Str, why: Why) -> Response
       panic("a plate's own piece is the whole plate")
     }
 
+    if whole.status is :shipped(_) {
+      fail error.conflict("this plate has been shipped", code: "already_shipped")
+    }
+
     if whole.status is not :uncut {
       fail error.conflict("this plate has been cut, so void that cut first", code: "has_later_cuts")
     }
@@ -124,12 +128,14 @@ data Balance is Json {
   parts_kg: Kg = 0,
   remnants_kg: Kg = 0,
   scrap_kg: Kg = 0,
+  shipped_kg: Kg = 0,
 }
 
 fn balance(state: State, plate_id: Str) -> Balance {
   var totals = Balance {}
   for row in state.pieces.all_with_key(it => it.plate_id, plate_id) {
     piece = row.value()
+    if piece.status is :shipped(_) { totals.shipped_kg += piece.weight }
     if piece.status is not :uncut { continue }
     match piece.kind {
       :plate => totals.uncut_plate_kg += piece.weight

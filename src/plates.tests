@@ -65,7 +65,7 @@ test "a plate shows where its weight has gone" with scenarios {
     remnant = shop.cut(plate, "remnant 40, part 59, scrap 1").text_at("pieces.0.id")
     _ = shop.cut(remnant, "part 30, remnant 9.5, scrap 0.5")
     expect shop.clerk.get("/plates/{plate}").json_at("balance")
-      == `{"uncut_plate_kg":0.000,"parts_kg":89.000,"remnants_kg":9.500,"scrap_kg":1.500}`
+      == `{"uncut_plate_kg":0.000,"parts_kg":89.000,"remnants_kg":9.500,"scrap_kg":1.500,"shipped_kg":0.000}`
   })
 }
 

@@ -47,8 +47,9 @@ pub spec fn Plate.has_had(self, heat: Text) -> Bool {
 
 pub type Kind = plate | part | remnant | scrap
 
-// `cut` has the id of the cut that used the piece up. A voided piece was entered by mistake.
-pub type Status = uncut | cut(Text) | voided
+// `cut` has the id of the cut that used the piece up, and `shipped` that of its shipment. A voided
+// piece was entered by mistake.
+pub type Status = uncut | cut(Text) | voided | shipped(Text)
 
 // A piece names its plate and holds no copy of the plate's details, so it can't fall behind them.
 pub data Piece {
@@ -60,17 +61,18 @@ pub data Piece {
   status: Status = :uncut,
 }
 
-// What a piece adds to the total of one cut, and to the steel that's left.
+// What a piece adds to the total of one cut, and to the steel that's intact, whether it's here or
+// was shipped.
 pub fn Piece.grams_from(self, cut_id: Str) -> Int {
   if @made_by == cut_id { @weight.units } else { 0 }
 }
 
-pub fn Piece.uncut_grams(self) -> Int {
-  if @status is :uncut { @weight.units } else { 0 }
+pub fn Piece.intact_grams(self) -> Int {
+  if @status is :uncut | :shipped(_) { @weight.units } else { 0 }
 }
 
-pub spec fn Piece.uncut_grams_of(self, plate_id: Text) -> Int {
-  if @plate_id == plate_id and @status is :uncut { @weight.units } else { 0 }
+pub spec fn Piece.intact_grams_of(self, plate_id: Text) -> Int {
+  if @plate_id == plate_id and @status is :uncut | :shipped(_) { @weight.units } else { 0 }
 }
 
 // `weight` is the parent's.
@@ -87,4 +89,16 @@ pub data Certificate {
   results: TestResults,
   attached: Stamp,
   withdrawn: Correction? = none,
+}
+
+// What a customer was told of one plate. A certificate is never rewritten, so its id is enough.
+pub data ShippedPlate { plate_id: Text, heat: Heat, certificate_ids: List<Text> }
+
+pub data Shipment {
+  customer: Line,
+  order: Line,
+  piece_ids: List<Text>,       // in the order sent
+  plates: List<ShippedPlate>,  // in the order of their first pieces
+  weight: Kg,
+  shipped: Stamp,
 }

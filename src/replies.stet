@@ -24,7 +24,7 @@ pub spec fn shows_correction(shown: CorrectionReply?, stored: Correction?) -> Bo
     and shown?.at == stored?.made.at
 }
 
-pub type StatusReply = uncut | cut | voided
+pub type StatusReply = uncut | cut | voided | shipped
 
 pub data PieceReply is Json {
   id: Text,
@@ -36,6 +36,7 @@ pub data PieceReply is Json {
   status: StatusReply,
   made_by_cut: Text?,
   used_by_cut: Text?,
+  shipment_id: Text?,
 }
 
 // Whether it says what's stored under its id, and has its plate's present heat.
@@ -48,9 +49,10 @@ pub spec fn PieceReply.is_true_to(self, state: State) -> Bool {
     and state.plates.row(stored.plate_id)?.heat == @heat
     and @made_by_cut == stored.made_by
     and match stored.status {
-      :uncut => @status is :uncut and @used_by_cut is none
-      :cut(cut_id) => @status is :cut and @used_by_cut == cut_id
-      :voided => @status is :voided and @used_by_cut is none
+      :uncut => @status is :uncut and @used_by_cut is none and @shipment_id is none
+      :cut(cut_id) => @status is :cut and @used_by_cut == cut_id and @shipment_id is none
+      :voided => @status is :voided and @used_by_cut is none and @shipment_id is none
+      :shipped(id) => @status is :shipped and @used_by_cut is none and @shipment_id == id
     }
 }
 
@@ -70,8 +72,10 @@ pub fn piece(state: State, id: Str, stored: Piece) -> PieceReply {
       :uncut => :uncut
       :cut(_) => :cut
       :voided => :voided
+      :shipped(_) => :shipped
     },
     made_by_cut: stored.made_by,
     used_by_cut: if stored.status is :cut(cut_id) { cut_id } else { none },
+    shipment_id: if stored.status is :shipped(shipment_id) { shipment_id } else { none },
   }
 }

@@ -111,3 +111,23 @@ pub fn Shop.correct_heat(self, plate_id: Str, heat: Str) -> Reply {
     json.object().put("heat", heat).put("reason", "a typo").finish(),
   )
 }
+
+// Returns the id of a new plate, which has the certificate MC-1.
+pub fn Shop.certified_plate(self, heat: Str, kg: Str) -> Text {
+  plate = @plate(heat, kg)
+  expect @certify(plate, heat, "MC-1").status() == 201
+  plate
+}
+
+pub fn shipment_json(piece_ids: List<Text>, customer: Str = "Acme", order: Str = "PO-7") -> Text {
+  json.object().put("customer", customer).put("order", order).put("piece_ids", piece_ids).finish()
+}
+
+pub fn Shop.ship(
+  self,
+  piece_ids: List<Text>,
+  customer: Str = "Acme",
+  order: Str = "PO-7",
+) -> Reply {
+  @clerk.post("/shipments", shipment_json(piece_ids, customer, order))
+}

@@ -3,7 +3,7 @@
 import error
 import server/saved_state { Tx }
 import server/store
-import ./records { Certificate, Correction, Cut, Piece, Plate, Stamp }
+import ./records { Certificate, Correction, Cut, Piece, Plate, Shipment, Stamp }
 
 // The sign-in library's lowest role for someone who manages accounts. It allows no work on steel.
 pub const admin_role = 1
@@ -30,18 +30,41 @@ pub PieceIndexes is store.Indexes<Text, Piece> {
 
 pub type Pieces = store.Table<Text, Piece, store.InMemory, PieceIndexes>
 
+// `in_force` is by plate. A certificate may be large, and this finds them without reading any.
+pub data CertificateIndexes { in_force: store.Index<Text> }
+
+pub CertificateIndexes is store.Indexes<(Text, Text), Certificate> {
+  fn add_keys(edit self, id: (Text, Text), certificate: Certificate) {
+    if certificate.withdrawn is none { @in_force.add(id.0) }
+  }
+}
+
+// By plate and id.
+pub type Certificates = store.Table<(Text, Text), Certificate, store.InMemory, CertificateIndexes>
+
 pub type State {
   pub people: store.Table<Text, Person> = store.Table(),  // by account id
   pub plates: store.Table<Text, Plate, store.InMemory, PlateIndexes> = store.Table(),
   pub pieces: Pieces = store.Table(),
   pub cuts: store.Table<Text, Cut> = store.Table(),
-  pub certificates: store.Table<(Text, Text), Certificate> = store.Table(),  // by plate and id
+  pub certificates: Certificates = store.Table(),
+  pub shipments: store.Table<Text, Shipment> = store.Table(),
 }
 
 pub State is store.Tables
 
 pub fn State.plate_of(self, piece: Piece) -> Plate {
   @plates.get(piece.plate_id) else panic("a plate is never removed")
+}
+
+// For an id that's known to be a piece's.
+pub fn State.piece(self, id: Str) -> Piece {
+  @pieces.get(id) else panic("a piece is never removed")
+}
+
+// They're oldest first.
+pub fn State.certificate_ids_in_force(self, plate_id: Str) -> List<Text> {
+  @certificates.all_with_key(it => it.in_force, plate_id).keys().map(key => key.1)
 }
 
 // Fails with 404 if there's no such plate, and with 409 if it's void.
@@ -62,7 +85,7 @@ pub State is saved_state.Stored {
   // This runs after every change. If a rule is broken, nothing is saved.
   fn rules(before: State, after: State, edit tx: Tx) {
     // A new table won't compile until it's listed here. Give it rules.
-    State { people, plates, pieces, cuts, certificates } = after
+    State { people, plates, pieces, cuts, certificates, shipments } = after
 
     // Who may do what.
 
@@ -103,6 +126,10 @@ pub State is saved_state.Stored {
       certificates_by_job,
     )
     proved require kept_certificates_by_job
+
+    shipments_by_job = shipments.all_changes(before.shipments, (_, _, _) => is_clerk)
+    kept_shipments_by_job = tx.keeps_rule("a clerk ships pieces", shipments_by_job)
+    proved require kept_shipments_by_job
 
     // Nothing that was recorded is lost.
 
@@ -229,11 +256,14 @@ pub State is saved_state.Stored {
           some(cut_id) => after.is_cut_void(cut_id)
           none => plates.get(id) is some(plate) and plate.voided is not none
         }
+        (:uncut, :shipped(shipment_id)) =>
+          shipments.has(shipment_id) and not before.shipments.has(shipment_id)
         (old_status, new_status) => old_status == new_status
       }
     })
 
-    kept_follows_cuts = tx.keeps_rule("a piece's status follows its cuts", follows_cuts)
+    kept_follows_cuts =
+      tx.keeps_rule("a piece's status follows its cuts and shipments", follows_cuts)
     proved require kept_follows_cuts
 
     voids_pieces = cuts.all_changes(before.cuts, (id, _, _) => {
@@ -257,10 +287,10 @@ pub State is saved_state.Stored {
     kept_cuts_balance = tx.keeps_rule("a cut's pieces add up to its weight", cuts_balance)
     proved require kept_cuts_balance
 
-    shop_balances = pieces.total_change(before.pieces, piece => piece.uncut_grams())
+    shop_balances = pieces.total_change(before.pieces, piece => piece.intact_grams())
       == plates.total_change(before.plates, plate => plate.grams())
     kept_shop_balances =
-      tx.keeps_rule("the uncut pieces add up to the plates' weight", shop_balances)
+      tx.keeps_rule("the intact pieces add up to the plates' weight", shop_balances)
     proved require kept_shop_balances
 
     // The same for each plate by itself. No proof was found for `totals_match` across a loop, so
@@ -268,12 +298,12 @@ pub State is saved_state.Stored {
     plates_balance = pieces.totals_match(
       before.pieces,
       key: piece => piece.plate_id,
-      amount: piece => piece.uncut_grams(),
+      amount: piece => piece.intact_grams(),
       totals: plates,
       totals_before: before.plates,
       total: plate => plate.grams(),
     )
-    tx.guard_rule("a plate's uncut pieces add up to its weight", plates_balance)
+    tx.guard_rule("a plate's intact pieces add up to its weight", plates_balance)
     if not tx.skips_proof {
       proved require if before.pieces_lead_to_plates() { after.balances_each_plate_since(before) }
     }
@@ -406,10 +436,10 @@ pub spec fn State.keeps_heats_of(self, earlier: State) -> Bool {
   }
 }
 
-// Whether each plate's uncut pieces have gained or lost just as much weight as the plate has.
+// Whether each plate's intact pieces have gained or lost just as much weight as the plate has.
 spec fn State.balances_each_plate_since(self, before: State) -> Bool {
   every id: Text {
-    @pieces.sum_change(before.pieces, piece => piece.uncut_grams_of(id))
+    @pieces.sum_change(before.pieces, piece => piece.intact_grams_of(id))
       == some((@plates.row(id)?.grams() else 0) - (before.plates.row(id)?.grams() else 0))
   }
 }

@@ -105,9 +105,9 @@ test "no piece is cut twice" {
     one_cut(),
     "all",
     state => set_status(edit state, "c1", each(:voided, :cut("c"), :cut("nothing"))),
-  ) == "a piece's status follows its cuts"
+  ) == "a piece's status follows its cuts and shipments"
   expect broken_rule(one_cut(), "all", state => set_status(edit state, "p", :uncut))
-    == "a piece's status follows its cuts"
+    == "a piece's status follows its cuts and shipments"
 }
 
 test "no steel appears or vanishes" {
@@ -120,7 +120,7 @@ test "no steel appears or vanishes" {
     heat: "H1",
     weight: 1,
     registered: stamp(),
-  })) == "the uncut pieces add up to the plates' weight"
+  })) == "the intact pieces add up to the plates' weight"
 }
 
 // Cuts two plates alike, and then files the first pieces of each cut under the given plates.
@@ -138,7 +138,7 @@ fn rule_broken_by_filing(plate_of_c1: Str, plate_of_d1: Str) -> Text {
 
 test "steel can't be moved or swapped between plates" {
   expect rule_broken_by_filing("p", "q") == ""
-  expect rule_broken_by_filing("q", "q") == "a plate's uncut pieces add up to its weight"
+  expect rule_broken_by_filing("q", "q") == "a plate's intact pieces add up to its weight"
   expect rule_broken_by_filing("q", "p")
     == "a piece comes with its cut, and belongs to its parent's plate"
 }
@@ -206,7 +206,7 @@ test "an inspector voids the whole of a cut, for good" {
   expect broken_rule(before, "all", state => add_cut(edit state, "c"))
     == "a cut is never removed or rewritten"
   expect broken_rule(before, "all", state => set_status(edit state, "c1", :uncut))
-    == "a piece's status follows its cuts"
+    == "a piece's status follows its cuts and shipments"
 }
 
 fn withdraw_certificate(edit state: State, by: Stamp = stamp()) {
@@ -240,9 +240,9 @@ test "a plate is voided only while it's whole" {
   }) == ""
 
   expect broken_rule(one_plate(), "all", state => set_status(edit state, "p", :voided))
-    == "a piece's status follows its cuts"
+    == "a piece's status follows its cuts and shipments"
   expect broken_rule(one_cut(), "all", state => void_plate(edit state))
-    == "the uncut pieces add up to the plates' weight"
+    == "the intact pieces add up to the plates' weight"
 }
 
 fn correct_heat(edit state: State, former: records.Heat = "H1", by: Stamp = stamp()) {

@@ -1,0 +1,81 @@
+import server/scenarios { anonymous, stored_rows }
+import ./shop { Shop, all_pages, ids_in, is_error, shipment_json, with_shop }
+
+fn is_refused(reply: scenarios.Reply, status: Int, code: Str, piece_id: Str) -> Bool {
+  is_error(reply, status, code) and reply.text_at("message").contains(piece_id)
+}
+
+test "a refusal names the first piece at fault, and gives the first reason that applies"
+    with scenarios {
+  with_shop(shop => {
+    (good, plate) = (shop.certified_plate("H1", "1"), shop.certified_plate("H1", "3"))
+    mistake = shop.cut(plate, "scrap 3")
+    _ = shop.void_cut(mistake.text_at("id"))
+    [shipped, scrap, part] = ids_in(shop.cut(plate, "part 1, scrap 1, part 1")) else panic("three")
+    expect shop.ship([shipped]).status() == 201
+    _ = shop.withdraw(plate, shop.clerk.get("/plates/{plate}").text_at("certificates.0.id"))
+
+    // None of these has a certificate in force, and the voided one is scrap too.
+    faults: List<(Text, Int, Text)> = [
+      ("no such \"piece\" é", 404, "not_found"),
+      (ids_in(mistake)[0], 409, "voided"),
+      (plate, 409, "already_cut"),
+      (shipped, 409, "already_shipped"),
+      (scrap, 409, "not_shippable"),
+      (part, 409, "no_certificate"),
+    ]
+    for (id, status, code) in faults {
+      others = faults.map(fault => fault.0).filter(other => other != id)
+      expect is_refused(shop.ship([good, id] + others), status, code, id)
+    }
+
+    for id in ["", "x".repeat(10_000)[..]] { expect shop.ship([good, id]).status() == 404 }
+    expect shop.clerk.get("/pieces/{good}").text_at("status") == "uncut"
+    expect stored_rows("shipments").size == 1
+  })
+}
+
+test "a shipment needs a clerk, a customer, an order and different pieces" with scenarios {
+  with_shop(shop => {
+    plate = shop.certified_plate("H1", "1")
+    for person in [shop.admin, shop.operator, shop.inspector] {
+      expect is_error(person.post("/shipments", shipment_json([plate])), 403, "wrong_job")
+    }
+
+    for text in ["", " ", "x".repeat(201)[..]] {
+      expect shop.ship([plate], customer: text).status() == 400
+      expect shop.ship([plate], order: text).status() == 400
+    }
+
+    expect shop.ship([]).status() == 400 and shop.ship([plate, "other", plate]).status() == 400
+
+    sent = shop.ship([plate], "c".repeat(200), "o".repeat(200))
+    path = "/shipments/{sent.text_at("id")}"
+    expect shop.operator.get(path).body == sent.body and anonymous().get(path).status() == 401
+    expect shop.operator.get("/shipments/{plate}").status() == 404
+  })
+}
+
+test "a shipped piece can't be cut or voided, though a later cut comes first" with scenarios {
+  with_shop(shop => {
+    (whole, plate) = (shop.certified_plate("H1", "8"), shop.certified_plate("H1", "2"))
+    cut = shop.cut(plate, "part 1, remnant 1")
+    [part, remnant] = ids_in(cut) else panic("two")
+    later = shop.cut(remnant, "part 1")
+    id = shop.ship([whole, part]).text_at("id")
+
+    shown = shop.operator.get("/cuts/{cut.text_at("id")}")
+    expect shown.text_at("pieces.0.status") == "shipped"
+      and shown.text_at("pieces.0.shipment_id") == id
+    expect shop.clerk.get("/plates/{whole}").json_at("balance")
+      == `{"uncut_plate_kg":0.000,"parts_kg":0.000,"remnants_kg":0.000,"scrap_kg":0.000,"shipped_kg":8.000}`
+    for reply in [shop.cut(whole, "part 8"), shop.cut(part, "part 1"), shop.void_plate(whole)] {
+      expect is_error(reply, 409, "already_shipped")
+    }
+
+    expect is_error(shop.void_plate(plate), 409, "has_later_cuts")
+    expect is_error(shop.void_cut(cut.text_at("id")), 409, "has_later_cuts")
+    expect shop.void_cut(later.text_at("id")).status() == 200
+    expect is_error(shop.void_cut(cut.text_at("id")), 409, "already_shipped")
+  })
+}
