@@ -3,9 +3,10 @@ import json
 import tasks
 import server/access_test { Customer }
 import server/request_search
-import server/scenarios { Reply }
+import server/scenarios { Reply, stored_rows }
 import ./shop {
-  Shop, all_pages, cut_json, hire, ids_in, new_person, signed_in, with_server, with_shop,
+  Shop, all_pages, cut_json, hire, ids_in, new_person, shipment_json, signed_in, with_server,
+  with_shop,
 }
 
 fn cut_with_key(shop: Shop, plate_id: Str) -> Reply {
@@ -30,6 +31,29 @@ test "whatever fails, a cut is saved whole or not at all, and a retry doesn't re
       retry = cut_with_key(shop, plate)
       expect retry.status() == 201
       expect all_pages(shop.inspector, "/plates/{plate}/pieces?limit=9") == [plate] + ids_in(retry)
+    }
+  })
+}
+
+fn ship_with_key(shop: Shop, piece_ids: List<Text>) -> Reply {
+  shop.clerk.with_header("idempotency-key", "truck-1").post("/shipments", shipment_json(piece_ids))
+}
+
+test "whatever fails, all of a shipment is saved or none, and a retry doesn't repeat it"
+    with scenarios {
+  with_shop(shop => {
+    plates = [shop.certified_plate("H1", "10"), shop.certified_plate("H2", "10")]
+    reply = simulate(() => ship_with_key(shop, plates))
+
+    statuses = plates.map(plate => shop.clerk.get("/pieces/{plate}").text_at("status"))
+    expect statuses[0] == statuses[1]
+    if reply.end is :status(201) { expect statuses[0] == "shipped" }
+
+    retry = ship_with_key(shop, plates)
+    expect retry.status() == 201 and stored_rows("shipments").size == 1
+    if reply.end is :status(201) { expect retry.body == reply.body }
+    for plate in plates {
+      expect shop.clerk.get("/pieces/{plate}").text_at("shipment_id") == retry.text_at("id")
     }
   })
 }
@@ -68,8 +92,10 @@ fn set_up_crew(name: Str) -> Customer {
   _ = shop.void_plate(shop.plate("H1", "2"))
   _ = shop.plate("H1", "2")
   _ = shop.inspector.get("/pieces?heat=H2")
+
+  parts = ids_in(shop.cut(shop.certified_plate("H1", "2"), "part 1, remnant 1"))
+  _ = shop.void_shipment(shop.ship(parts, name).text_at("id"))
   _ = shop.ship([shop.certified_plate("H1", "2")], name)
-  _ = shop.certified_plate("H1", "2")
 
   password = "{name}-guest password"
   change = json.object().put("old_password", password).put("password", "a new {password}").finish()

@@ -4,7 +4,7 @@ import format
 import json { Json }
 import ./certificates { CertificateReply }
 import ./records { Kg, Kind, Piece, Shipment, ShippedPlate }
-import ./replies { StampReply }
+import ./replies { CorrectionReply, StampReply }
 import ./state { State }
 
 // A package without its plates.
@@ -13,6 +13,7 @@ pub data Summary is Json {
   customer: Text,
   order: Text,
   shipped: StampReply,
+  voided: CorrectionReply?,
   weight_kg: Kg,
 }
 
@@ -22,6 +23,7 @@ pub fn summary(id: Str, shipment: Shipment) -> Summary {
     customer: shipment.customer,
     order: shipment.order,
     shipped: replies.stamp(shipment.shipped),
+    voided: shipment.voided.map(voided => replies.correction(voided)),
     weight_kg: shipment.weight,
   }
 }

@@ -101,4 +101,5 @@ pub data Shipment {
   plates: List<ShippedPlate>,  // in the order of their first pieces
   weight: Kg,
   shipped: Stamp,
+  voided: Correction? = none,
 }

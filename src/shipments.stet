@@ -4,9 +4,9 @@ import json { Json }
 import server/http { Created, Reply, Request, Response, SignedIn }
 import server/saved_state { Tx }
 import server/verbs { Verbs }
-import ./access
+import ./access { Why }
 import ./packages { Package }
-import ./records { Line, Piece, Shipment, ShippedPlate }
+import ./records { Correction, Line, Piece, Shipment, ShippedPlate }
 import ./state { database, State }
 
 pub fn add_routes(edit router: http.Router<Text>) {
@@ -15,6 +15,7 @@ pub fn add_routes(edit router: http.Router<Text>) {
   router.with(http.Options { max_body: 2_000_000, cpu: 2s }, group => {
     group.write("POST /shipments", ship)
     group.read("GET /shipments/:id", show)
+    group.write("POST /shipments/:id/void", void)
   })
 }
 
@@ -88,6 +89,30 @@ fn add_shipment(edit state: State, edit tx: Tx, new: NewShipment) -> Text {
   }
 
   id
+}
+
+fn void(caller: SignedIn<Text>, request: Request, id: Str, why: Why) -> Response {
+  database.write(request, caller, (state, tx) => {
+    voided = access.correction(state, tx, why.reason)
+    void_shipment(edit state, id, voided)
+    http.json_of(200, packages.package_of(state, id))
+  })
+}
+
+// Voids the shipment, and frees its pieces.
+fn void_shipment(edit state: State, id: Str, voided: Correction) {
+  shipment = error.found(state.shipments.get(id))
+  if shipment.voided is not none {
+    fail error.conflict("this shipment is already void", code: "voided")
+  }
+
+  for piece_id in shipment.piece_ids {
+    piece = state.piece(piece_id)
+    if piece.status != :shipped(id) { panic("a shipment in force holds its pieces") }
+    state.pieces.put(piece_id, Piece { ..piece, status: :uncut })
+  }
+
+  state.shipments.put(id, Shipment { ..shipment, voided })
 }
 
 fn show(_: SignedIn<Text>, request: Request, id: Str) -> Package {

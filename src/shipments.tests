@@ -1,5 +1,6 @@
+import tasks
 import server/scenarios { anonymous, stored_rows }
-import ./shop { Shop, all_pages, ids_in, is_error, shipment_json, with_shop }
+import ./shop { Shop, all_pages, ids_in, is_error, shipment_json, why, with_shop }
 
 fn is_refused(reply: scenarios.Reply, status: Int, code: Str, piece_id: Str) -> Bool {
   is_error(reply, status, code) and reply.text_at("message").contains(piece_id)
@@ -77,5 +78,91 @@ test "a shipped piece can't be cut or voided, though a later cut comes first" wi
     expect is_error(shop.void_cut(cut.text_at("id")), 409, "has_later_cuts")
     expect shop.void_cut(later.text_at("id")).status() == 200
     expect is_error(shop.void_cut(cut.text_at("id")), 409, "already_shipped")
+  })
+}
+
+test "voiding a shipment frees its pieces, and keeps its package" with scenarios {
+  with_shop(shop => {
+    plate = shop.certified_plate("H1", "2")
+    cut = shop.cut(plate, "part 1, remnant 1")
+    sent = shop.ship(ids_in(cut))
+    id = sent.text_at("id")
+    expect is_error(shop.clerk.post("/shipments/{id}/void", why), 403, "wrong_job")
+    expect shop.inspector.post("/shipments/{id}/void", `{"reason":""}`).status() == 400
+    expect shop.void_shipment("nothing").status() == 404
+
+    voided = shop.void_shipment(id)
+    expect voided.status() == 200 and voided.json_at("plates") == sent.json_at("plates")
+    expect shop.clerk.get("/cuts/{cut.text_at("id")}").body == cut.body
+
+    // Voiding it again mustn't free the pieces from their new shipment.
+    again = shop.ship(ids_in(cut)).text_at("id")
+    expect is_error(shop.void_shipment(id), 409, "voided")
+    expect shop.clerk.get("/pieces/{ids_in(cut)[0]}").text_at("shipment_id") == again
+
+    expect shop.void_shipment(again).status() == 200
+    expect shop.void_cut(cut.text_at("id")).status() == 200
+    expect shop.void_plate(plate).status() == 200
+    expect shop.clerk.get("/shipments/{id}").body == voided.body
+  })
+}
+
+// The ticket's case 6.
+test "when a plate is shipped and cut together, only one request succeeds" with scenarios {
+  set_time_limit(2m)
+  with_shop(shop => {
+    plate = shop.certified_plate("H3", "800")
+    first_to_ship = each(0, 1)
+    replies = simulate(only: [], () => tasks.map_index(16, i => {
+      if i % 2 == first_to_ship { shop.ship([plate]) } else { shop.cut(plate, "part 800") }
+    }))
+
+    expect replies.count(reply => reply.status() == 201) == 1
+    winner = replies.find_where(reply => reply.status() == 201) else panic("one succeeded")
+    if winner % 2 == first_to_ship {
+      expect replies.count(reply => is_error(reply, 409, "already_shipped")) == 15
+      expect is_error(shop.void_plate(plate), 409, "already_shipped")
+      expect shop.clerk.get("/plates/{plate}").json_at("balance")
+        == `{"uncut_plate_kg":0.000,"parts_kg":0.000,"remnants_kg":0.000,"scrap_kg":0.000,"shipped_kg":800.000}`
+    } else {
+      expect replies.count(reply => is_error(reply, 409, "already_cut")) == 15
+    }
+  })
+}
+
+test "of two shipments that share a piece, and the voiding of its cut, only one succeeds"
+    with scenarios {
+  with_shop(shop => {
+    cut = shop.cut(shop.certified_plate("H1", "3"), "part 1, part 1, part 1")
+    [a, b, c] = ids_in(cut) else panic("three")
+    statuses = simulate(only: [], () => tasks.map_index(3, i => match i {
+      0 => shop.ship([a, b]).status()
+      1 => shop.ship([c, b]).status()
+      else => shop.void_cut(cut.text_at("id")).status()
+    }))
+
+    ends = [a, b, c].map(id => shop.clerk.get("/pieces/{id}").text_at("status")).join(" ")
+    expect (statuses == [201, 409, 409] and ends == "shipped shipped uncut")
+      or (statuses == [409, 201, 409] and ends == "uncut shipped shipped")
+      or (statuses == [409, 409, 200] and ends == "voided voided voided")
+  })
+}
+
+test "a piece that's shipped as its certificate is withdrawn goes with it, or not at all"
+    with scenarios {
+  with_shop(shop => {
+    plate = shop.plate("H1", "3")
+    certificate = shop.certify(plate, "H1", "MC-1").text_at("id")
+    replies = simulate(only: [], () => tasks.map_index(2, i => {
+      if i == 0 { shop.ship([plate]) } else { shop.withdraw(plate, certificate) }
+    }))
+
+    expect replies[1].status() == 200
+    if replies[0].status() == 201 {
+      expect replies[0].text_at("plates.0.certificates.0.id") == certificate
+      expect not replies[0].contains("withdrawn")
+    } else {
+      expect is_error(replies[0], 409, "no_certificate")
+    }
   })
 }

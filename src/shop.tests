@@ -131,3 +131,5 @@ pub fn Shop.ship(
 ) -> Reply {
   @clerk.post("/shipments", shipment_json(piece_ids, customer, order))
 }
+
+pub fn Shop.void_shipment(self, id: Str) -> Reply { @inspector.post("/shipments/{id}/void", why) }

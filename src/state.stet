@@ -127,8 +127,12 @@ pub State is saved_state.Stored {
     )
     proved require kept_certificates_by_job
 
-    shipments_by_job = shipments.all_changes(before.shipments, (_, _, _) => is_clerk)
-    kept_shipments_by_job = tx.keeps_rule("a clerk ships pieces", shipments_by_job)
+    shipments_by_job = shipments.all_changes(before.shipments, (_, old_shipment, _) => {
+      if old_shipment is none { is_clerk } else { is_inspector }
+    })
+
+    kept_shipments_by_job =
+      tx.keeps_rule("a clerk makes a shipment, and an inspector voids it", shipments_by_job)
     proved require kept_shipments_by_job
 
     // Nothing that was recorded is lost.
@@ -258,6 +262,7 @@ pub State is saved_state.Stored {
         }
         (:uncut, :shipped(shipment_id)) =>
           shipments.has(shipment_id) and not before.shipments.has(shipment_id)
+        (:shipped(shipment_id), :uncut) => after.is_shipment_void(shipment_id)
         (old_status, new_status) => old_status == new_status
       }
     })
@@ -383,6 +388,11 @@ pub fn State.has_certificate_in_force(self, plate_id: Str) -> Bool {
 
 fn State.is_cut_void(self, id: Str) -> Bool {
   @cuts.get(id) is some(cut) and cut.voided is not none
+}
+
+// This is asked for each of a shipment's pieces, so it mustn't copy the row.
+fn State.is_shipment_void(self, id: Str) -> Bool {
+  @shipments.read(id, shipment => shipment.voided is not none) == true
 }
 
 pub fn State.has_job(self, user_id: Str, job: Job) -> Bool {
