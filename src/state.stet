@@ -181,6 +181,16 @@ pub State is saved_state.Stored {
       tx.keeps_rule("a certificate is never removed or rewritten", certificates_stay)
     proved require kept_certificates_stay
 
+    shipments_stay = shipments.all_changes(before.shipments, (_, old_shipment, new_shipment) => {
+      was = old_shipment else return true
+      was.voided is none
+        and new_shipment is some(shipment)
+        and shipment == Shipment { ..was, voided: shipment.voided }
+    })
+
+    kept_shipments_stay = tx.keeps_rule("a shipment is never removed or rewritten", shipments_stay)
+    proved require kept_shipments_stay
+
     people_stay = people.all_changes(before.people, (_, old_person, new_person) => {
       was = old_person else return true
       new_person?.name == was.name
@@ -204,6 +214,10 @@ pub State is saved_state.Stored {
         (none, some(certificate)) = (old_certificate, new_certificate) else return true
         certificate.withdrawn is none
       })
+      and shipments.all_changes(before.shipments, (_, old_shipment, new_shipment) => {
+        (none, some(shipment)) = (old_shipment, new_shipment) else return true
+        shipment.voided is none
+      })
 
     kept_starts_uncorrected = tx.keeps_rule("a new entry has no corrections", starts_uncorrected)
     proved require kept_starts_uncorrected
@@ -212,6 +226,7 @@ pub State is saved_state.Stored {
     entries_stamped = plates.all_new_values(before.plates, it => it.registered, made => made == own)
       and cuts.all_new_values(before.cuts, it => it.recorded, made => made == own)
       and certificates.all_new_values(before.certificates, it => it.attached, made => made == own)
+      and shipments.all_new_values(before.shipments, it => it.shipped, made => made == own)
     kept_entries_stamped =
       tx.keeps_rule("an entry has its caller and the time of its change", entries_stamped)
     proved require kept_entries_stamped
@@ -222,6 +237,7 @@ pub State is saved_state.Stored {
       new => has_stamp(new, own),
     )
       and cuts.all_new_values(before.cuts, it => it.voided, new => has_stamp(new, own))
+      and shipments.all_new_values(before.shipments, it => it.voided, new => has_stamp(new, own))
       and certificates.all_new_values(
         before.certificates,
         it => it.withdrawn,
@@ -281,6 +297,55 @@ pub State is saved_state.Stored {
       proved require if before.pieces_lead_to_plates() { voids_pieces }
       proved require if before.cuts_hold_their_parents() { after.cuts_hold_their_parents() }
     }
+
+    // No piece is in two shipments, or is both shipped and cut.
+
+    takes_pieces = shipments.all_changes(before.shipments, (id, old_shipment, new_shipment) => {
+      (none, some(shipment)) = (old_shipment, new_shipment) else return true
+      shipment.piece_ids.all(piece_id => {
+        before.pieces.get(piece_id) is some(piece)
+          and piece.status is :uncut
+          and piece.kind is not :scrap
+          and pieces.get(piece_id)?.status == :shipped(id)
+      })
+    })
+
+    kept_takes_pieces = tx.keeps_rule("a shipment takes uncut pieces, and no scrap", takes_pieces)
+    proved require kept_takes_pieces
+
+    frees_pieces = shipments.all_changes(before.shipments, (_, _, new_shipment) => {
+      shipment = new_shipment else return true
+      shipment.voided is none
+        or shipment.piece_ids.all(piece_id => pieces.get(piece_id)?.status == :uncut)
+    })
+
+    kept_frees_pieces = tx.keeps_rule("voiding a shipment frees all of its pieces", frees_pieces)
+    proved require kept_frees_pieces
+
+    // A shipment says what the customer was given.
+
+    lists_plates = shipments.all_changes(before.shipments, (_, old_shipment, new_shipment) => {
+      (none, some(shipment)) = (old_shipment, new_shipment) else return true
+      plate_ids = shipment.piece_ids.map(piece_id => before.pieces.get(piece_id)?.plate_id)
+      plate_ids.all(plate_id => shipment.plates.any(plate => plate_id == plate.plate_id))
+        and shipment.plates.all(plate => plate_ids.any(plate_id => plate_id == plate.plate_id))
+    })
+
+    kept_lists_plates = tx.keeps_rule("a shipment lists just its pieces' plates", lists_plates)
+    proved require kept_lists_plates
+
+    is_certified = shipments.all_changes(before.shipments, (_, old_shipment, new_shipment) => {
+      (none, some(shipment)) = (old_shipment, new_shipment) else return true
+      shipment.plates.all(plate => {
+        before.plates.get(plate.plate_id)?.heat == plate.heat
+          and not plate.certificate_ids.is_empty()
+          and plate.certificate_ids == before.certificate_ids_in_force(plate.plate_id)
+      })
+    })
+
+    kept_is_certified =
+      tx.keeps_rule("steel ships with its heat, and with its certificates in force", is_certified)
+    proved require kept_is_certified
 
     // No steel appears or vanishes.
 

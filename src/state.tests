@@ -329,3 +329,143 @@ test "an entry can't arrive with a correction" {
     void_cut(edit state, ["c1", "c2"])
   }) == uncorrected
 }
+
+// Has the remnants "c1" and "c2" of the plate "p", and the whole plate "q". Each plate has the
+// certificate "m".
+fn ready_to_ship() -> State {
+  var state = one_cut()
+  add_plate(edit state, "q", 5)
+  for plate_id in ["p", "q"] { add_certificate(edit state, plate_id, "H1") }
+  state
+}
+
+fn as_shipped(plate_id: Str) -> records.ShippedPlate {
+  records.ShippedPlate { plate_id, heat: "H1", certificate_ids: ["m"] }
+}
+
+fn shipment_of(piece_ids: List<Text>, by: Stamp = stamp()) -> Shipment {
+  Shipment {
+    customer: "Acme",
+    order: "1",
+    piece_ids,
+    plates: [as_shipped("p")],
+    weight: 10,
+    shipped: by,
+  }
+}
+
+fn ship(edit state: State, id: Str, shipment: Shipment) {
+  state.shipments.put(id, shipment)
+  for piece_id in shipment.piece_ids { set_status(edit state, piece_id, :shipped(id)) }
+}
+
+fn rule_broken_by_shipping(before: State, shipment: Shipment, user_id: Str = "all") -> Text {
+  broken_rule(before, user_id, state => ship(edit state, "t", shipment))
+}
+
+fn one_shipment() -> State {
+  var state = ready_to_ship()
+  ship(edit state, "s", shipment_of(["c1", "c2"]))
+  state
+}
+
+fn void_shipment(edit state: State, piece_ids: [Str], by: Stamp = stamp()) {
+  expect state.shipments.update("s", shipment => { shipment.voided = mistake(by) })
+  for id in piece_ids { set_status(edit state, id, :uncut) }
+}
+
+test "a clerk ships and an inspector voids, each under their own stamp" {
+  by_job = "a clerk makes a shipment, and an inspector voids it"
+  for job in Job.all {
+    by = stamp(job.name)
+    expect rule_broken_by_shipping(ready_to_ship(), shipment_of(["c1"], by), job.name)
+      == if job is :clerk { "" } else { by_job }
+    expect broken_rule(
+      one_shipment(),
+      job.name,
+      state => void_shipment(edit state, ["c1", "c2"], by),
+    ) == if job is :inspector { "" } else { by_job }
+  }
+
+  for by in false_stamps() {
+    expect rule_broken_by_shipping(ready_to_ship(), shipment_of(["c1"], by))
+      == "an entry has its caller and the time of its change"
+    expect broken_rule(one_shipment(), "all", state => void_shipment(edit state, ["c1", "c2"], by))
+      == "a correction has its caller and the time of its change"
+  }
+
+  expect rule_broken_by_shipping(ready_to_ship(), Shipment {
+    ..shipment_of(["c1"]),
+    voided: mistake(),
+  }) == "a new entry has no corrections"
+}
+
+test "what a shipment went with never changes, and it's voided whole and for good" {
+  stays = "a shipment is never removed or rewritten"
+  var before = one_shipment()
+  sent = shipment_of(["c1", "c2"])
+  for rewritten in [
+    Shipment { ..sent, piece_ids: ["c1"] },
+    Shipment { ..sent, plates: [records.ShippedPlate { ..as_shipped("p"), heat: "H2" }] },
+    Shipment { ..sent, plates: [records.ShippedPlate { ..as_shipped("p"), certificate_ids: [] }] },
+  ] {
+    expect broken_rule(before, "all", state => state.shipments.put("s", rewritten)) == stays
+  }
+
+  expect broken_rule(before, "all", state => state.shipments.remove("s")) == stays
+  expect broken_rule(before, "all", state => void_shipment(edit state, ["c1"]))
+    == "voiding a shipment frees all of its pieces"
+
+  void_shipment(edit before, ["c1", "c2"])
+  expect broken_rule(before, "all", state => ship(edit state, "s", sent)) == stays
+}
+
+test "no piece is in two shipments, or is both shipped and cut" {
+  takes = "a shipment takes uncut pieces, and no scrap"
+  follows = "a piece's status follows its cuts and shipments"
+  expect rule_broken_by_shipping(one_shipment(), shipment_of([each("c1", "p")])) == follows
+  expect broken_rule(one_shipment(), "all", state => {
+    state.shipments.put("t", shipment_of([each("c1", "p", "q", "nothing")]))
+  }) == takes
+
+  expect broken_rule(ready_to_ship(), "all", state => {
+    for id in ["s", "t"] { ship(edit state, id, shipment_of(["c1"])) }
+  }) == takes
+
+  expect broken_rule(one_shipment(), "all", state => {
+    set_status(edit state, "c1", each(:uncut, :voided, :cut("c")))
+  }) == follows
+
+  expect broken_rule(one_shipment(), "all", state => {
+    set_status(edit state, "q", :shipped(each("s", "nothing")))
+  }) == follows
+
+  var before = ready_to_ship()
+  expect before.pieces.update("c2", piece => { piece.kind = :scrap })
+  expect rule_broken_by_shipping(before, shipment_of(["c1", "c2"])) == takes
+}
+
+test "a shipment has its pieces' plates, with their heats and certificates in force" {
+  var before = ready_to_ship()
+  sent = shipment_of(["c1"])
+  for wrong in [
+    shipment_of(["c1", "q"]),
+    Shipment { ..sent, plates: [as_shipped("p"), as_shipped("q")] },
+  ] {
+    expect rule_broken_by_shipping(before, wrong) == "a shipment lists just its pieces' plates"
+  }
+
+  certified = "steel ships with its heat, and with its certificates in force"
+  bare = records.ShippedPlate { ..as_shipped("p"), certificate_ids: [] }
+  for plate in [
+    bare,
+    records.ShippedPlate { ..bare, certificate_ids: ["m", "other"] },
+    records.ShippedPlate { ..as_shipped("p"), heat: "H2" },
+  ] {
+    expect rule_broken_by_shipping(before, Shipment { ..sent, plates: [plate] }) == certified
+  }
+
+  withdraw_certificate(edit before)
+  expect rule_broken_by_shipping(before, sent) == certified
+  expect rule_broken_by_shipping(before, Shipment { ..sent, plates: [bare] }) == certified
+}
