@@ -15,9 +15,10 @@ pub data Summary is Json {
   shipped: StampReply,
   voided: CorrectionReply?,
   weight_kg: Kg,
+  outdated: Bool,
 }
 
-pub fn summary(id: Str, shipment: Shipment) -> Summary {
+pub fn summary(state: State, id: Str, shipment: Shipment) -> Summary {
   Summary {
     id,
     customer: shipment.customer,
@@ -25,7 +26,15 @@ pub fn summary(id: Str, shipment: Shipment) -> Summary {
     shipped: replies.stamp(shipment.shipped),
     voided: shipment.voided.map(voided => replies.correction(voided)),
     weight_kg: shipment.weight,
+    outdated: is_outdated(state, shipment),
   }
+}
+
+// Each of its certificates was in force when it left, so any withdrawal came later.
+pub fn is_outdated(state: State, shipment: Shipment) -> Bool {
+  shipment.voided is none and shipment.plates.any(plate => plate.certificate_ids.any(id => {
+    state.certificates.read((plate.plate_id, id), stored => stored.withdrawn is not none) == true
+  }))
 }
 
 pub data PackedPiece is Json { id: Text, kind: Kind, label: Text, weight_kg: Kg }
@@ -43,7 +52,7 @@ pub fn package_of(state: State, id: Str) -> Package {
   shipment = error.found(state.shipments.get(id))
   pieces = shipment.piece_ids.map(piece_id => (piece_id, state.piece(piece_id)))
   Package {
-    summary: format.Flat(summary(id, shipment)),
+    summary: format.Flat(summary(state, id, shipment)),
     plates: shipment.plates.map(plate => packed_plate(state, plate, pieces)),
   }
 }
