@@ -14,6 +14,7 @@ import ./cuts
 import ./people
 import ./plates
 import ./search
+import ./shipment_search
 import ./shipments
 import ./state { admin_role, database }
 import ./tracing
@@ -26,6 +27,7 @@ fn add_routes(edit router: http.Router<Text>) {
   tracing.add_routes(edit router)
   search.add_routes(edit router)
   shipments.add_routes(edit router)
+  shipment_search.add_routes(edit router)
   router.health("/healthz", () => true)
 }
 

@@ -15,8 +15,8 @@ pub fn add_routes(edit router: http.Router<Text>) {
   router.read("GET /plates/:id/pieces", by_plate)
 }
 
-type PageSize = Int where 1 <= it <= 1_000
-data Paging is http.Query { after: Text? = none, limit: PageSize = 200 }
+pub type PageSize = Int where 1 <= it <= 1_000
+pub data Paging is http.Query { after: Text? = none, limit: PageSize = 200 }
 data Search is http.Query { heat: TypedHeat }
 
 data Page { pieces: List<PieceReply>, next: Text? }

@@ -133,3 +133,14 @@ pub fn Shop.ship(
 }
 
 pub fn Shop.void_shipment(self, id: Str) -> Reply { @inspector.post("/shipments/{id}/void", why) }
+
+// Follows the list of shipments to its end, and returns the ids.
+pub fn Shop.find_shipments(self, query: Str) -> List<Text> {
+  var ids = List<Text>(), after = ""
+  loop {
+    page = @operator.get("/shipments?{query}&after={after}")
+    ids.append(List.filled_by(page.int_at("shipments.size"), i => page.text_at("shipments.{i}.id")))
+    if page.json_at("next") == "null" { return ids }
+    after = page.text_at("next")
+  }
+}

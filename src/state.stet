@@ -30,17 +30,36 @@ pub PieceIndexes is store.Indexes<Text, Piece> {
 
 pub type Pieces = store.Table<Text, Piece, store.InMemory, PieceIndexes>
 
-// `in_force` is by plate. A certificate may be large, and this finds them without reading any.
-pub data CertificateIndexes { in_force: store.Index<Text> }
+// Both are by plate. A certificate may be large, and this finds them without reading any.
+pub data CertificateIndexes { in_force: store.Index<Text>, withdrawn: store.Index<Text> }
 
 pub CertificateIndexes is store.Indexes<(Text, Text), Certificate> {
   fn add_keys(edit self, id: (Text, Text), certificate: Certificate) {
-    if certificate.withdrawn is none { @in_force.add(id.0) }
+    if certificate.withdrawn is none { @in_force.add(id.0) } else { @withdrawn.add(id.0) }
   }
 }
 
 // By plate and id.
 pub type Certificates = store.Table<(Text, Text), Certificate, store.InMemory, CertificateIndexes>
+
+// `heat` has those that the plates were shipped under.
+pub data ShipmentIndexes {
+  customer: store.Index<Text>,
+  order: store.Index<Text>,
+  plate_id: store.Index<Text>,
+  heat: store.Index<Text>,
+}
+
+pub ShipmentIndexes is store.Indexes<Text, Shipment> {
+  fn add_keys(edit self, _id: Text, shipment: Shipment) {
+    @customer.add(shipment.customer)
+    @order.add(shipment.order)
+    for plate in shipment.plates {
+      @plate_id.add(plate.plate_id)
+      @heat.add(plate.heat)
+    }
+  }
+}
 
 pub type State {
   pub people: store.Table<Text, Person> = store.Table(),  // by account id
@@ -48,7 +67,7 @@ pub type State {
   pub pieces: Pieces = store.Table(),
   pub cuts: store.Table<Text, Cut> = store.Table(),
   pub certificates: Certificates = store.Table(),
-  pub shipments: store.Table<Text, Shipment> = store.Table(),
+  pub shipments: store.Table<Text, Shipment, store.InMemory, ShipmentIndexes> = store.Table(),
 }
 
 pub State is store.Tables

@@ -1,0 +1,73 @@
+import tasks
+import server/scenarios { anonymous }
+import ./shop { Shop, ids_in, with_shop }
+
+test "a search by heat goes by the heat that was shipped and the present one, and no other"
+    with scenarios {
+  with_shop(shop => {
+    plate = shop.plate("H0", "2")
+    parts = ids_in(shop.cut(plate, "part 1, part 1"))
+    var sent = List<Text>()
+    for heat in ["H1", "H2", "H3", "H4"] {
+      expect shop.correct_heat(plate, heat).status() == 200
+      certificate = shop.certify(plate, heat, "MC-1").text_at("id")
+      if heat is "H1" | "H3" { sent.push(shop.ship([parts[sent.size]]).text_at("id")) }
+      _ = shop.withdraw(plate, certificate)
+    }
+
+    // This one is found through each of its plates, and is listed once.
+    twice = shop.ship([shop.certified_plate("H1", "1"), shop.certified_plate("H1", "1")])
+    for limit in 1..=3 {
+      expect shop.find_shipments("limit={limit}&heat=h1") == [sent[0], twice.text_at("id")]
+      expect shop.find_shipments("limit={limit}&heat=H3") == [sent[1]]
+      expect shop.find_shipments("limit={limit}&heat=H4") == sent
+      expect shop.find_shipments("limit={limit}&outdated=true") == sent
+    }
+
+    for heat in ["H0", "H2", "H"] { expect shop.find_shipments("heat={heat}").is_empty() }
+  })
+}
+
+test "any shipment serves as a cursor, and only the last page has no next" with scenarios {
+  with_shop(shop => {
+    ids = ["Acme", "Brill", "Acme", "Brill"].map(customer => {
+      shop.ship([shop.certified_plate("H1", "1")], customer).text_at("id")
+    })
+
+    page = shop.clerk.get("/shipments?customer=Acme&limit=1&after={ids[1]}")
+    expect page.text_at("shipments.0.id") == ids[2] and page.json_at("next") == "null"
+    expect shop.clerk.get("/shipments?limit=3").text_at("next") == ids[2]
+    expect shop.clerk.get("/shipments?after={ids[3]}").body == `{"shipments":[],"next":null}`
+    expect shop.clerk.get("/shipments").int_at("shipments.size") == 4
+    expect anonymous().get("/shipments").status() == 401
+  })
+}
+
+test "a search of shipments that can't be right is refused" with scenarios {
+  with_shop(shop => {
+    plate = shop.certified_plate("H1", "1")
+    _ = shop.ship([plate])
+    queries = "after=nothing after={plate} limit=0 limit=1001 heat= heat=H1%20 customer= order=%20"
+    for query in "{queries} outdated= outdated=maybe outdated=1 outdated=TRUE".words() {
+      expect shop.inspector.get("/shipments?{query}").status() == 400
+    }
+  })
+}
+
+test "a search finds each shipment once while others ship, void and withdraw" with scenarios {
+  with_shop(shop => {
+    plate = shop.plate("H1", "3")
+    certificate = shop.certify(plate, "H1", "MC-1").text_at("id")
+    existing = ids_in(shop.cut(plate, "part 1, part 2")).map(id => shop.ship([id]).text_at("id"))
+    other = shop.certified_plate("H1", "1")
+
+    lists = simulate(only: [], () => tasks.map_index(4, i => match i {
+      0 => shop.find_shipments("heat=H1&limit=1")
+      1 => [shop.ship([other]).text_at("id")]
+      2 => [shop.void_shipment(existing[0]).text_at("id")]
+      else => [shop.withdraw(plate, certificate).text_at("id")]
+    }))
+
+    expect lists[0] == existing or lists[0] == existing + lists[1]
+  })
+}
