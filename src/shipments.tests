@@ -1,10 +1,6 @@
 import tasks
 import server/scenarios { anonymous, stored_rows }
-import ./shop { Shop, all_pages, ids_in, is_error, shipment_json, why, with_shop }
-
-fn is_refused(reply: scenarios.Reply, status: Int, code: Str, piece_id: Str) -> Bool {
-  is_error(reply, status, code) and reply.text_at("message").contains(piece_id)
-}
+import ./shop { Shop, all_pages, ids_in, is_error, is_refused, shipment_json, why, with_shop }
 
 test "a refusal names the first piece at fault, and gives the first reason that applies"
     with scenarios {

@@ -65,6 +65,11 @@ pub fn is_error(reply: Reply, status: Int, code: Str) -> Bool {
   reply.status() == status and reply.text_at("error") == code
 }
 
+// The same, and its message has to name the piece.
+pub fn is_refused(reply: Reply, status: Int, code: Str, piece_id: Str) -> Bool {
+  is_error(reply, status, code) and reply.text_at("message").contains(piece_id)
+}
+
 pub fn certificate_json(heat: Str, number: Str) -> Text {
   results: List<records.TestResult> = [records.TestResult { name: "yield", value: "372 MPa" }]
   json.object()
