@@ -3,11 +3,12 @@
 // has its own types for the replies, so that it shares no mistake with the server.
 import json { Json }
 import server/scenarios { Reply, TestClient, checkpoint, kill, start, wait }
-import ./shop { Shop, hire, ids_in, is_error, with_shop }
+import ./shop { Shop, hire, ids_in, is_error, is_refused, shipment_json, with_shop }
 
 // With so few values, steps often meet the same piece or heat.
 type Heat = h1 | h2
 type Kind = part | remnant | scrap
+type Customer = acme | brill
 type Pick = Int where 0 <= it <= 11
 type Grams = Int where 1 <= it <= 1_000_000_000
 type Slip = Int where -1 <= it <= 1  // in grams
@@ -15,9 +16,10 @@ type Slip = Int where -1 <= it <= 1  // in grams
 // A piece that takes some of the weight that's still left in a cut.
 data Share { kind: Kind, percent: Int } where 0 <= percent <= 99
 type Shares = List<Share> where it.size <= 7
+type Picks = List<Pick> where it.size <= 3
 
 // A cut makes its shares, and then a piece of the rest. `cut` picks a piece that can be cut, so
-// that lineages grow long, and `try_cut` picks any.
+// that lineages grow long, and `try_cut` picks any. `ship` and `try_ship` differ in the same way.
 type Step =
   | register(heat: Heat, grams: Grams, certified_for: Heat?)
   | cut(parent: Pick, shares: Shares)
@@ -27,6 +29,9 @@ type Step =
   | void_cut(cut: Pick)
   | void_plate(plate: Pick)
   | correct_heat(plate: Pick, heat: Heat)
+  | ship(first: Pick, more: Picks, customer: Customer)
+  | try_ship(first: Pick, more: Picks, customer: Customer)
+  | void_shipment(shipment: Pick)
 
 type Kg = Decimal(3)
 
@@ -44,6 +49,7 @@ data Piece is Json {
   status: Text,
   made_by_cut: Text?,
   used_by_cut: Text?,
+  shipment_id: Text?,
 }
 
 data Cut is Json {
@@ -96,6 +102,39 @@ data TraceStep is Json { piece: Piece, recorded: Stamp }
 
 data Trace is Json { lineage: List<TraceStep>, certificates: List<Certificate> }
 
+data PackedPiece is Json { id: Text, kind: Text, label: Text, weight_kg: Kg }
+
+data PackedPlate is Json {
+  plate_id: Text,
+  heat: Text,
+  certificates: List<Certificate>,
+  pieces: List<PackedPiece>,
+}
+
+// In a list, it has no `plates`.
+data Package is Json {
+  id: Text,
+  customer: Text,
+  order: Text,
+  shipped: Stamp,
+  voided: Correction?,
+  weight_kg: Kg,
+  outdated: Bool,
+  plates: List<PackedPlate>?,
+}
+
+data ShipmentPage is Json { shipments: List<Package>, next: Text? }
+
+// The pieces as they were when they left, each with its own copy of the heat and the certificates.
+data Shipment {
+  id: Text,
+  customer: Text,
+  order: Text,
+  shipped: Stamp,
+  voided: Correction? = none,
+  items: List<Item>,
+}
+
 data Item {
   piece: Piece,
   recorded: Stamp,
@@ -110,11 +149,20 @@ fn Item.in_force(self) -> List<Certificate> { @certificates.filter(it => it.with
 fn Piece.refusal_to_cut(self) -> Text? {
   if @status == "cut" { return "already_cut" }
   if @status == "voided" { return "voided" }
+  if @status == "shipped" { return "already_shipped" }
   if @kind is "part" | "scrap" { "not_cuttable" } else { none }
 }
 
+fn Item.refusal_to_ship(self) -> Text? {
+  if @piece.status == "voided" { return "voided" }
+  if @piece.status == "cut" { return "already_cut" }
+  if @piece.status == "shipped" { return "already_shipped" }
+  if @piece.kind == "scrap" { return "not_shippable" }
+  if @in_force().is_empty() { "no_certificate" } else { none }
+}
+
 // A cut's `pieces` are filled in from the items when it's compared.
-type Model { items: List<Item> = [], cuts: List<Cut> = [] }
+type Model { items: List<Item> = [], cuts: List<Cut> = [], shipments: List<Shipment> = [] }
 
 // Picks count back from the newest, so that remnants are often cut again.
 fn pick<T: Copy>(items: [T], n: Pick) -> T? {
@@ -227,6 +275,7 @@ fn Model.register(edit self, turn: Turn, heat: Heat, grams: Grams, certified_for
     status: "uncut",
     made_by_cut: none,
     used_by_cut: none,
+    shipment_id: none,
   }
 
   var item = Item { piece, recorded }
@@ -291,6 +340,8 @@ fn Model.void_cut(edit self, turn: Turn, cut: Cut) {
     "voided"
   } else if @with_pieces(cut).pieces.any(piece => piece.status == "cut") {
     "has_later_cuts"
+  } else if @with_pieces(cut).pieces.any(piece => piece.status == "shipped") {
+    "already_shipped"
   } else {
     none
   }
@@ -346,6 +397,7 @@ fn Model.void_plate(edit self, turn: Turn, plate: Piece) {
   refusal: Text? = match plate.status {
     "voided" => "voided"
     "cut" => "has_later_cuts"
+    "shipped" => "already_shipped"
     else => none
   }
 
@@ -383,6 +435,75 @@ fn Model.correct_heat(edit self, turn: Turn, plate: Item, heat: Heat) {
   @expect_plate(id, reply)
 }
 
+fn Model.item(self, id: Str) -> Item {
+  @items.first_where(item => item.piece.id == id) else panic("it was recorded")
+}
+
+fn Model.package(self, shipment: Shipment) -> Package {
+  var plates = List<PackedPlate>()
+  for item in shipment.items {
+    Piece { id, kind, label, weight_kg, plate_id, heat, .. } = item.piece
+    if not plates.any(plate => plate.plate_id == plate_id) {
+      certificates =
+        @item(id).certificates.filter(now => item.in_force().any(it => it.id == now.id))
+      plates.push(PackedPlate { plate_id, heat, certificates, pieces: [] })
+    }
+
+    for edit plate in plates {
+      if plate.plate_id == plate_id {
+        plate.pieces.push(PackedPiece { id, kind, label, weight_kg })
+      }
+    }
+  }
+
+  Shipment { id, customer, order, shipped, voided, items } = shipment
+  outdated =
+    voided is none and plates.any(plate => plate.certificates.any(it => it.withdrawn is not none))
+  weight_kg = items.sum(item => item.piece.weight_kg)
+  Package { id, customer, order, shipped, voided, weight_kg, outdated, plates }
+}
+
+fn Model.ship(edit self, turn: Turn, choices: [Item], picks: [Pick], customer: Customer) {
+  var items = List<Item>()
+  for n in picks { items.push_unique(pick(choices, n) else return) }
+  ids = items.map(item => item.piece.id)
+  order = "PO-{items.size}"
+  body = shipment_json(ids, customer.name, order)
+  for item in items {
+    code = item.refusal_to_ship() else continue
+    expect is_refused(turn.client.post("/shipments", body), 409, code, item.piece.id)
+    return
+  }
+
+  (reply, shipped) = turn.post("/shipments", body, none, "shipped") else return
+  shipment = Shipment { id: reply.text_at("id"), customer: customer.name, order, shipped, items }
+  @shipments.push(shipment)
+  @change(
+    piece => ids.has(piece.id),
+    item => {
+      item.piece = Piece { ..item.piece, status: "shipped", shipment_id: shipment.id }
+    },
+  )
+
+  expect json.decode_strict<Package>(reply.body) == @package(shipment)
+}
+
+fn Model.void_shipment(edit self, turn: Turn, shipment: Shipment) {
+  refusal: Text? = if shipment.voided is none { none } else { "voided" }
+  (reply, stamp) =
+    turn.post("/shipments/{shipment.id}/void", turn.why(), refusal, "voided") else return
+  voided = Shipment { ..shipment, voided: turn.correction(stamp) }
+  @shipments = @shipments.map(other => if other.id == voided.id { voided } else { other })
+  @change(
+    piece => piece.shipment_id == voided.id,
+    item => {
+      item.piece = Piece { ..item.piece, status: "uncut", shipment_id: none }
+    },
+  )
+
+  expect json.decode_strict<Package>(reply.body) == @package(voided)
+}
+
 fn Model.run(edit self, turn: Turn, step: Step) {
   match step {
     :register(heat, grams, certified_for) => @register(turn, heat, grams, certified_for)
@@ -400,6 +521,10 @@ fn Model.run(edit self, turn: Turn, step: Step) {
     :void_cut(n) => @void_cut(turn, pick(@cuts, n) else return)
     :void_plate(n) => @void_plate(turn, @plate(n).piece)
     :correct_heat(n, heat) => @correct_heat(turn, @plate(n), heat)
+    :ship(first, more, customer) =>
+      @ship(turn, @items.filter(item => item.refusal_to_ship() is none), [first] + more, customer)
+    :try_ship(first, more, customer) => @ship(turn, @items, [first] + more, customer)
+    :void_shipment(n) => @void_shipment(turn, pick(@shipments, n) else return)
   }
 }
 
@@ -424,7 +549,48 @@ fn Model.expect_cursors(self, client: TestClient, heat: Str) {
   }
 }
 
+fn Model.passes(self, shipment: Shipment, filter: Str) -> Bool {
+  (name, some(value)) = filter.cut('=') else return true
+  match name {
+    "heat" => shipment.items.any(item => {
+      value.upper_ascii() == item.piece.heat
+        or value.upper_ascii() == @item(item.piece.id).piece.heat
+    })
+    "customer" => shipment.customer == value
+    "order" => shipment.order == value
+    else => "{@package(shipment).outdated}" == value
+  }
+}
+
+// Follows the list's cursors to its end, two shipments to a page.
+fn Model.expect_shipments(self, client: TestClient, query: Str) {
+  var after = ""
+  var left = @shipments
+    .filter(it => query.split('&').all(filter => @passes(it, filter)))
+    .map(it => Package { ..@package(it), plates: none })
+  loop {
+    page =
+      json.decode_strict<ShipmentPage>(client.get("/shipments?{query}&limit=2&after={after}").body)
+    expect page.shipments == left.first_items(2) and (page.next is none) == (left.size <= 2)
+    after = page.next else return
+    left.remove_range(0, 2)
+  }
+}
+
 fn Model.expect_same(self, client: TestClient) {
+  for shipment in @shipments {
+    expect json.decode_strict<Package>(client.get("/shipments/{shipment.id}").body)
+      == @package(shipment)
+  }
+
+  for heat in ["", "heat=h1", "heat=H2"] {
+    for who in ["", "customer=acme", "order=PO-1", "customer=brill&order=PO-2"] {
+      for outdated in ["", "outdated=true", "outdated=false"] {
+        @expect_shipments(client, "{heat}&{who}&{outdated}")
+      }
+    }
+  }
+
   for heat in Heat.all {
     @expect_cursors(client, heat.name.upper_ascii())
     plates = @plates().filter(plate => plate.piece.heat == heat.name.upper_ascii())
@@ -483,6 +649,20 @@ test "the server agrees with a plain model, after a restart too" (steps: Day) wi
   with_shop(shop => run_day(shop, opening + steps))
 }
 
+// The first test's day begins with no certificate, so it may never ship anything.
+test "the server agrees with the model once pieces have been shipped" (steps: Day) with scenarios {
+  set_time_limit(5m)
+  shares: Shares = [:part, :part, Kind.scrap].map(kind => Share { kind, percent: 20 })
+  opening: List<Step> = [
+    :register(:h1, 18_007, :h1),
+    :cut(0, shares),
+    :register(:h2, 500, :h2),
+    :cut(0, shares),
+    :ship(1, [4], :brill),
+  ]
+  with_shop(shop => run_day(shop, opening + steps))
+}
+
 // A generated day seldom has all of these, and a quick run tries only a few days.
 test "the server agrees with the model on a day of mistakes" with scenarios {
   shares: Shares =
@@ -511,5 +691,31 @@ test "the server agrees with the model on a day of mistakes" with scenarios {
     :void_plate(0),
     :register(:h2, 1, :h2),
     :cut(0, shares),
+  ]))
+}
+
+test "the server agrees with the model on a day of recalls and returns" with scenarios {
+  shares: Shares = [:part, :remnant, :scrap, Kind.part].map(kind => Share { kind, percent: 17 })
+  with_shop(shop => run_day(shop, [
+    :register(:h1, 942_503, :h1),
+    :cut(0, shares),
+    :certify(0, :h1),
+    :register(:h2, 7_001, none),
+    :try_ship(1, [0], :acme),
+    :certify(0, :h2),
+    :ship(2, [0, 4], :acme),
+    :try_cut(0, shares, :scrap, 0),
+    :void_plate(0),
+    :void_cut(0),
+    :ship(0, [], :brill),
+    :withdraw(0),
+    :correct_heat(0, :h1),
+    :certify(0, :h1),
+    :void_shipment(1),
+    :void_shipment(1),
+    :cut(0, shares),
+    :ship(0, [5], :brill),
+    :withdraw(2),
+    :ship(0, [], :acme),
   ]))
 }

@@ -1,6 +1,6 @@
 import tasks
 import server/scenarios { anonymous }
-import ./shop { Shop, ids_in, with_shop }
+import ./shop { ids_in, with_shop }
 
 test "a search by heat goes by the heat that was shipped and the present one, and no other"
     with scenarios {

@@ -1,6 +1,6 @@
 import tasks
 import server/scenarios { anonymous, stored_rows }
-import ./shop { Shop, all_pages, ids_in, is_error, is_refused, shipment_json, why, with_shop }
+import ./shop { ids_in, is_error, is_refused, shipment_json, why, with_shop }
 
 test "a refusal names the first piece at fault, and gives the first reason that applies"
     with scenarios {

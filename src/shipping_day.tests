@@ -1,6 +1,6 @@
 // The first five cases of the ticket that added shipments, which run in order on one server.
 import server/scenarios { Reply, kill, start }
-import ./shop { Shop, all_pages, ids_in, is_error, is_refused, shipment_json, with_shop }
+import ./shop { Shop, ids_in, is_error, is_refused, shipment_json, with_shop }
 
 // Plate A has the parts a1 and a2, the remnant a3 and the scrap a4. Plate B has the part b1.
 data Steel { a: Text, cut_of_a: Text, a1: Text, a2: Text, a3: Text, a4: Text, b: Text, b1: Text }
