@@ -24,11 +24,14 @@ def start():
 
 
 def call(token, method, path, body=None):
+    """A body that's a string is sent as it is."""
     connection = http.client.HTTPConnection("127.0.0.1", int(os.environ["PORT"]), timeout=60)
     headers = {"content-type": "application/json"}
     if token:
         headers["authorization"] = f"Bearer {token}"
-    connection.request(method, path, None if body is None else json.dumps(body, indent=4), headers)
+    if isinstance(body, dict):
+        body = json.dumps(body, indent=4)
+    connection.request(method, path, body, headers)
     response = connection.getresponse()
     content = response.read()
     connection.close()
@@ -105,6 +108,56 @@ def deepest_remnant(token):
     return piece
 
 
+def shipment(piece_ids):
+    """Spells each character of the ids in six bytes."""
+    spelled = ",\n        ".join('"' + "".join(f"\\u{ord(c):04x}" for c in id) + '"' for id in piece_ids)
+    text = json.dumps(LONGEST_TEXT)
+    return f'{{"customer": {text}, "order": {text}, "piece_ids": [{spelled}]}}'
+
+
+def certified_parts(token, heat, count):
+    """Cuts a new plate, which has one certificate, into parts of 1 kg, and returns their ids."""
+    plate = {"heat": heat, "weight_kg": count, "certificate": largest_certificate(heat)}
+    path = f"/pieces/{ok(token, 'POST', '/plates', plate)['id']}/cut"
+    parts = [{"kind": "part", "weight_kg": 1, "label": LONGEST_TEXT}] * count
+    return [piece["id"] for piece in ok(token, "POST", path, {"pieces": parts})["pieces"]]
+
+
+def most_parts_of_one_plate(token):
+    parts = certified_parts(token, "NEST", MAX_PIECES)
+    assert call(token, "POST", "/shipments", shipment(parts + ["one more"]))[0] == 400
+    package = ok(token, "POST", "/shipments", shipment(parts))
+    [plate] = package["plates"]
+    assert package["weight_kg"] == MAX_PIECES and len(plate["certificates"]) == 1
+    assert [piece["id"] for piece in plate["pieces"]] == parts
+
+
+def largest_shipment(token):
+    """Ships the most pieces from the most plates, voids that, and returns the second package."""
+    by_plate = [certified_parts(token, "LOAD", MAX_PIECES // MAX_CERTIFICATES) for _ in range(MAX_CERTIFICATES)]
+    body = shipment([id for row in zip(*by_plate) for id in row])
+    mistake = ok(token, "POST", "/shipments", body)["id"]
+    ok(token, "POST", f"/shipments/{mistake}/void", {"reason": LONGEST_TEXT})
+    package = ok(token, "POST", "/shipments", body)
+    assert [[piece["id"] for piece in plate["pieces"]] for plate in package["plates"]] == by_plate
+    return package
+
+
+def shipping_race(token):
+    with ThreadPoolExecutor(16) as pool:
+        for turn in range(20):
+            plate = {"heat": "DOCK", "weight_kg": 10, "certificate": largest_certificate("DOCK")}
+            id = ok(token, "POST", "/plates", plate)["id"]
+            requests = [
+                ("/shipments", shipment([id])),
+                (f"/pieces/{id}/cut", {"pieces": [{"kind": "part", "weight_kg": 10}]}),
+            ]
+            replies = list(pool.map(lambda i: call(token, "POST", *requests[(turn + i) % 2]), range(16)))
+            assert sorted(status for status, _ in replies) == [201] + [409] * 15
+            status = ok(token, "GET", f"/pieces/{id}")["status"]
+            assert [reply.get("error") for _, reply in replies].count(f"already_{status}") == 15
+
+
 def race(token):
     body = {"pieces": [{"kind": "part", "weight_kg": 10}]}
     with ThreadPoolExecutor(16) as pool:
@@ -123,6 +176,9 @@ try:
     largest_plate(token)
     remnant = deepest_remnant(token)
     race(token)
+    most_parts_of_one_plate(token)
+    package = largest_shipment(token)
+    shipping_race(token)
 
     server.kill()
     server.wait()
@@ -132,6 +188,8 @@ try:
     assert count_of_heat(token, "WIDE") == 1 + 2 * MAX_PIECES
     assert count_of_heat(token, "DEEP") == 1 + 2 * DEPTH
     assert count_of_heat(token, "RACE") == 40
+    assert ok(token, "GET", f"/shipments/{package['id']}") == package
+    assert len(ok(token, "GET", "/shipments?heat=LOAD&outdated=false")["shipments"]) == 2
 
     server.terminate()
     assert server.wait(20) == 0, "the server didn't stop cleanly"
