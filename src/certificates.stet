@@ -150,17 +150,13 @@ pub spec fn CertificateReply.is_true_to(self, state: State, plate_id: Text) -> B
     and replies.shows_correction(@withdrawn, stored.withdrawn)
 }
 
-spec fn is_in_force(state: State, plate_id: Text, id: Text) -> Bool {
-  state.certificates.row((plate_id, id)) is some(certificate) and certificate.withdrawn is none
-}
-
 // Whether these are the plate's certificates in force, each as it's stored, and no others.
 pub spec fn are_in_force(shown: [CertificateReply], state: State, plate_id: Text) -> Bool {
   (every one in shown {
-    one.is_true_to(state, plate_id) and is_in_force(state, plate_id, one.id)
+    one.is_true_to(state, plate_id) and state.is_in_force(plate_id, one.id)
   })
     and every id: Text {
-      if is_in_force(state, plate_id, id) { shown.any(one => one.id == id) }
+      if state.is_in_force(plate_id, id) { shown.any(one => one.id == id) }
     }
 }
 

@@ -29,14 +29,25 @@ data NewShipment is Json { customer: Line, order: Line, piece_ids: PieceIds }
 
 // The pieces are checked and taken in one change, so nobody else can cut or ship one in between.
 fn ship(caller: SignedIn<Text>, request: Request, new: NewShipment) -> Response {
+  claim before add_shipment(_, _, sent) { sent == new }
+
   database.write(request, caller, (state, tx) => {
     id = add_shipment(edit state, edit tx, new)
     Created(packages.package_of(state, id)).respond()
   })
 }
 
+spec fn can_be_shipped(state: State, id: Text) -> Bool {
+  state.pieces.row(id) is some(piece)
+    and piece.status is :uncut
+    and piece.kind is :plate | :part | :remnant
+    and any certificate_id: Text { state.is_in_force(piece.plate_id, certificate_id) }
+}
+
 // Fails with the reason if this piece can't be shipped.
 fn check_piece(state: State, id: Str) {
+  claim succeeds == can_be_shipped(state, id)
+
   piece = error.found(state.pieces.get(id))
   match piece.status {
     :uncut => {}
@@ -55,8 +66,22 @@ fn check_piece(state: State, id: Str) {
 }
 
 // Returns the plates of these pieces as they are now, in the order of their first pieces.
-fn plates_of(state: State, pieces: [Piece]) -> List<ShippedPlate> {
-  Set.of(pieces.map(piece => piece.plate_id)).map(plate_id => ShippedPlate {
+fn plates_of(state: State, piece_ids: [Text]) -> List<ShippedPlate> {
+  claim every id in piece_ids {
+    result.any(plate => state.pieces.row(id)?.plate_id == plate.plate_id)
+  }
+
+  claim every plate in result {
+    piece_ids.any(id => state.pieces.row(id)?.plate_id == plate.plate_id)
+      and state.plates.row(plate.plate_id)?.heat == plate.heat
+      and state.has_just_in_force(plate.plate_id, plate.certificate_ids)
+  }
+
+  claim every i in 0..result.size {
+    every j in 0..i { result[j].plate_id != result[i].plate_id }
+  }
+
+  Set.of(piece_ids.map(id => state.piece(id).plate_id)).map(plate_id => ShippedPlate {
     plate_id,
     heat: (state.plates.get(plate_id) else panic("a plate is never removed")).heat,
     certificate_ids: state.certificate_ids_in_force(plate_id),
@@ -65,15 +90,37 @@ fn plates_of(state: State, pieces: [Piece]) -> List<ShippedPlate> {
 
 // Returns the new shipment's id.
 fn add_shipment(edit state: State, edit tx: Tx, new: NewShipment) -> Text {
+  claim if succeeds {
+    every id in new.piece_ids { can_be_shipped(old state, id) }
+  }
+
+  claim if (old state).has_job(old tx.user_id, :clerk)
+      and every id in new.piece_ids { can_be_shipped(old state, id) } {
+    succeeds
+      == (plates_of(old state, new.piece_ids).sum(plate => plate.certificate_ids.size) <= 200)
+  }
+
+  claim if succeeds {
+    not (old state).shipments.has(result)
+      and state.shipments.row(result) is some(shipment)
+      and shipment.customer == new.customer
+      and shipment.order == new.order
+      and shipment.piece_ids == new.piece_ids
+      and every plate in shipment.plates {
+        (old state).has_just_in_force(plate.plate_id, plate.certificate_ids)
+      }
+  }
+
   shipped = access.stamp_as(state, tx, :clerk)
   NewShipment { customer, order, piece_ids } = new
-  for piece_id in piece_ids {
+  for done, piece_id in piece_ids {
+    invariant every i in 0..done { can_be_shipped(state, piece_ids[i]) }
+
     // This puts the id in the client's message, and keeps it out of the log.
     check_piece(state, piece_id) catch e { fail error.with_field(e, piece_id) }
   }
 
-  pieces = piece_ids.map(piece_id => state.piece(piece_id))
-  plates = plates_of(state, pieces)
+  plates = plates_of(state, piece_ids)
   if plates.sum(plate => plate.certificate_ids.size) > max_certificates {
     fail error.conflict(
       "a shipment has at most {max_certificates} certificates",
@@ -82,9 +129,22 @@ fn add_shipment(edit state: State, edit tx: Tx, new: NewShipment) -> Text {
   }
 
   id = tx.new_id()
-  weight = pieces.sum(piece => piece.weight)
+  weight = piece_ids.sum(piece_id => state.piece(piece_id).weight)
   state.shipments.insert(id, Shipment { customer, order, piece_ids, plates, weight, shipped })
-  for piece_id in piece_ids {
+  for done, piece_id in piece_ids {
+    invariant every i in 0..done { state.pieces.row(piece_ids[i])?.status == :shipped(id) }
+    invariant every key: Text {
+      state.pieces.row(key) == (old state).pieces.row(key)
+        or (piece_ids.has(key)
+          and (old state).pieces.row(key) is some(was)
+          and state.pieces.row(key) == Piece { ..was, status: :shipped(id) })
+    }
+
+    invariant state.pieces.sum_change(old state.pieces, piece => piece.intact_grams()) == some(0)
+    invariant every plate_id: Text {
+      state.pieces.sum_change(old state.pieces, piece => piece.intact_grams_of(plate_id)) == some(0)
+    }
+
     state.pieces.put(piece_id, Piece { ..state.piece(piece_id), status: :shipped(id) })
   }
 
@@ -106,7 +166,15 @@ fn void_shipment(edit state: State, id: Str, voided: Correction) {
     fail error.conflict("this shipment is already void", code: "voided")
   }
 
-  for piece_id in shipment.piece_ids {
+  for done, piece_id in shipment.piece_ids {
+    invariant every i in 0..done { state.pieces.row(shipment.piece_ids[i])?.status == :uncut }
+    invariant every key: Text {
+      state.pieces.row(key) == (old state).pieces.row(key)
+        or ((old state).pieces.row(key) is some(was)
+          and was.status == :shipped(id)
+          and state.pieces.row(key) == Piece { ..was, status: :uncut })
+    }
+
     piece = state.piece(piece_id)
     if piece.status != :shipped(id) { panic("a shipment in force holds its pieces") }
     state.pieces.put(piece_id, Piece { ..piece, status: :uncut })

@@ -52,6 +52,15 @@ pub data ShipmentIndexes {
 
 pub ShipmentIndexes is store.Indexes<Text, Shipment> {
   fn add_keys(edit self, _id: Text, shipment: Shipment) {
+    claim every key: Text {
+      @customer.has(key) == ((old @customer).has(key) or key == shipment.customer)
+        and @order.has(key) == ((old @order).has(key) or key == shipment.order)
+        and @plate_id.has(key)
+          == ((old @plate_id).has(key) or shipment.plates.any(plate => plate.plate_id == key))
+        and @heat.has(key)
+          == ((old @heat).has(key) or shipment.plates.any(plate => plate.heat == key))
+    }
+
     @customer.add(shipment.customer)
     @order.add(shipment.order)
     for plate in shipment.plates {
@@ -81,8 +90,20 @@ pub fn State.piece(self, id: Str) -> Piece {
   @pieces.get(id) else panic("a piece is never removed")
 }
 
-// They're oldest first.
+pub spec fn State.is_in_force(self, plate_id: Text, id: Text) -> Bool {
+  @certificates.row((plate_id, id)) is some(certificate) and certificate.withdrawn is none
+}
+
+// Whether these are the ids of the plate's certificates in force and no others, oldest first.
+pub spec fn State.has_just_in_force(self, plate_id: Text, ids: [Text]) -> Bool {
+  (every id: Text { ids.has(id) == @is_in_force(plate_id, id) })
+    and every i in 1..ids.size { ids[i - 1] < ids[i] }
+}
+
 pub fn State.certificate_ids_in_force(self, plate_id: Str) -> List<Text> {
+  // A route and a rule both call this, so only this claim would notice a mistake in it.
+  claim @has_just_in_force(plate_id, result)
+
   @certificates.all_with_key(it => it.in_force, plate_id).keys().map(key => key.1)
 }
 
@@ -340,6 +361,9 @@ pub State is saved_state.Stored {
 
     kept_frees_pieces = tx.keeps_rule("voiding a shipment frees all of its pieces", frees_pieces)
     proved require kept_frees_pieces
+    if not tx.skips_proof {
+      proved require if before.shipments_hold_their_pieces() { after.shipments_hold_their_pieces() }
+    }
 
     // A shipment says what the customer was given.
 
@@ -352,13 +376,18 @@ pub State is saved_state.Stored {
 
     kept_lists_plates = tx.keeps_rule("a shipment lists just its pieces' plates", lists_plates)
     proved require kept_lists_plates
+    if not tx.skips_proof {
+      proved require if before.shipments_list_their_plates() { after.shipments_list_their_plates() }
+    }
 
     is_certified = shipments.all_changes(before.shipments, (_, old_shipment, new_shipment) => {
       (none, some(shipment)) = (old_shipment, new_shipment) else return true
       shipment.plates.all(plate => {
+        in_force = before.certificate_ids_in_force(plate.plate_id)
         before.plates.get(plate.plate_id)?.heat == plate.heat
           and not plate.certificate_ids.is_empty()
-          and plate.certificate_ids == before.certificate_ids_in_force(plate.plate_id)
+          and plate.certificate_ids.all(id => in_force.has(id))
+          and in_force.all(id => plate.certificate_ids.has(id))
       })
     })
 
@@ -476,6 +505,8 @@ fn State.is_cut_void(self, id: Str) -> Bool {
 
 // This is asked for each of a shipment's pieces, so it mustn't copy the row.
 fn State.is_shipment_void(self, id: Str) -> Bool {
+  claim result == (@shipments.row(id) is some(shipment) and shipment.voided is not none)
+
   @shipments.read(id, shipment => shipment.voided is not none) == true
 }
 
@@ -494,6 +525,31 @@ spec fn State.cuts_hold_their_parents(self) -> Bool {
   every id: Text {
     if @cuts.row(id) is some(cut) and cut.voided is none {
       @pieces.row(cut.parent_id)?.status == :cut(id)
+    }
+  }
+}
+
+// The pieces of each shipment in force are marked as gone in it, and no others are. The same goes
+// for this.
+spec fn State.shipments_hold_their_pieces(self) -> Bool {
+  every id: Text, piece_id: Text {
+    (@pieces.row(piece_id)?.status == :shipped(id))
+      == (@shipments.row(id) is some(shipment)
+        and shipment.voided is none
+        and shipment.piece_ids.has(piece_id))
+  }
+}
+
+// Each shipment lists the plates of its pieces, and no others. The same goes for this.
+pub spec fn State.shipments_list_their_plates(self) -> Bool {
+  every id: Text {
+    if @shipments.row(id) is some(shipment) {
+      (every piece_id in shipment.piece_ids {
+        shipment.plates.any(plate => @pieces.row(piece_id)?.plate_id == plate.plate_id)
+      })
+        and every plate in shipment.plates {
+          shipment.piece_ids.any(piece_id => @pieces.row(piece_id)?.plate_id == plate.plate_id)
+        }
     }
   }
 }
@@ -541,6 +597,8 @@ spec fn State.balances_each_plate_since(self, before: State) -> Bool {
 pub proof fn holds_at_the_start() {
   claim State {}.cuts_hold_their_parents()
   claim State {}.pieces_lead_to_plates()
+  claim State {}.shipments_hold_their_pieces()
+  claim State {}.shipments_list_their_plates()
 }
 
 pub proof fn no_piece_is_cut_twice(state: State, first_id: Text, second_id: Text) {
@@ -551,5 +609,26 @@ pub proof fn no_piece_is_cut_twice(state: State, first_id: Text, second_id: Text
       and second.voided is none
       and first.parent_id == second.parent_id {
     first_id == second_id
+  }
+}
+
+pub proof fn a_shipped_piece_is_nowhere_else(
+  state: State,
+  id: Text,
+  piece_id: Text,
+  other_id: Text,
+) {
+  require state.cuts_hold_their_parents(), state.shipments_hold_their_pieces()
+  require state.shipments.row(id) is some(shipment)
+    and shipment.voided is none
+    and shipment.piece_ids.has(piece_id)
+  claim if state.shipments.row(other_id) is some(other)
+      and other.voided is none
+      and other.piece_ids.has(piece_id) {
+    other_id == id
+  }
+
+  claim if state.cuts.row(other_id) is some(cut) and cut.voided is none {
+    cut.parent_id != piece_id
   }
 }

@@ -465,6 +465,13 @@ test "a shipment has its pieces' plates, with their heats and certificates in fo
     expect rule_broken_by_shipping(before, Shipment { ..sent, plates: [plate] }) == certified
   }
 
+  var with_two = copy before
+  with_two.certificates.put(
+    ("p", "n"),
+    before.certificates.get(("p", "m")) else panic("it has one"),
+  )
+  expect rule_broken_by_shipping(with_two, sent) == certified
+
   withdraw_certificate(edit before)
   expect rule_broken_by_shipping(before, sent) == certified
   expect rule_broken_by_shipping(before, Shipment { ..sent, plates: [bare] }) == certified
