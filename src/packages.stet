@@ -18,7 +18,30 @@ pub data Summary is Json {
   outdated: Bool,
 }
 
+// Whether it says what's stored under its id.
+pub spec fn Summary.is_true_to(self, state: State) -> Bool {
+  state.shipments.row(@id) is some(stored)
+    and @customer == stored.customer
+    and @order == stored.order
+    and @shipped.shows(stored.shipped)
+    and replies.shows_correction(@voided, stored.voided)
+    and @weight_kg == stored.weight
+    and @outdated == needs_a_call(state, stored)
+}
+
+// Whether the customer still holds a certificate that has been withdrawn.
+pub spec fn needs_a_call(state: State, shipment: Shipment) -> Bool {
+  shipment.voided is none and any plate in shipment.plates {
+    any id in plate.certificate_ids {
+      state.certificates.row((plate.plate_id, id)) is some(stored) and stored.withdrawn is not none
+    }
+  }
+}
+
 pub fn summary(state: State, id: Str, shipment: Shipment) -> Summary {
+  claim result.id == id
+  claim if state.shipments.row(id) == shipment { result.is_true_to(state) }
+
   Summary {
     id,
     customer: shipment.customer,
@@ -32,6 +55,8 @@ pub fn summary(state: State, id: Str, shipment: Shipment) -> Summary {
 
 // Each of its certificates was in force when it left, so any withdrawal came later.
 pub fn is_outdated(state: State, shipment: Shipment) -> Bool {
+  claim result == needs_a_call(state, shipment)
+
   shipment.voided is none and shipment.plates.any(plate => plate.certificate_ids.any(id => {
     state.certificates.read((plate.plate_id, id), stored => stored.withdrawn is not none) == true
   }))
@@ -48,7 +73,41 @@ pub data PackedPlate is Json {
 
 pub data Package is Json { summary: format.Flat<Summary>, plates: List<PackedPlate> }
 
+// Whether it has the heat and the certificates that went with the plate, and the plate's share of
+// these pieces.
+spec fn PackedPlate.shows(self, sent: ShippedPlate, piece_ids: [Text], state: State) -> Bool {
+  @plate_id == sent.plate_id
+    and @heat == sent.heat
+    and @certificates.size == sent.certificate_ids.size
+    and (every i in 0..@certificates.size {
+      @certificates[i].id == sent.certificate_ids[i]
+        and @certificates[i].is_true_to(state, @plate_id)
+    })
+    and (every shown in @pieces {
+      piece_ids.has(shown.id)
+        and state.pieces.row(shown.id) is some(stored)
+        and stored.plate_id == @plate_id
+        and shown.kind == stored.kind
+        and shown.label == stored.label
+        and shown.weight_kg == stored.weight
+    })
+    and every id in piece_ids {
+      if state.pieces.row(id)?.plate_id == @plate_id { @pieces.any(shown => shown.id == id) }
+    }
+}
+
 pub fn package_of(state: State, id: Str) -> Package {
+  claim succeeds == state.shipments.has(id)
+  claim if succeeds {
+    result.summary.value.id == id and result.summary.value.is_true_to(state)
+  }
+
+  claim if succeeds and state.shipments.row(id) is some(shipment) {
+    result.plates.size == shipment.plates.size and every i in 0..shipment.plates.size {
+      result.plates[i].shows(shipment.plates[i], shipment.piece_ids, state)
+    }
+  }
+
   shipment = error.found(state.shipments.get(id))
   pieces = shipment.piece_ids.map(piece_id => (piece_id, state.piece(piece_id)))
   Package {
