@@ -29,7 +29,7 @@ spec fn precedes(first_id: Text, second_id: Text, state: State) -> Bool {
       or (first.plate_id == second.plate_id and first_id < second_id))
 }
 
-spec fn is_past(id: Text, after: Text?) -> Bool {
+pub spec fn is_past(id: Text, after: Text?) -> Bool {
   if after is some(last) { last < id } else { true }
 }
 

@@ -1,12 +1,15 @@
 // Listing shipments a page at a time. They're oldest first, which is the order of their ids.
+part shipment_search_spec
+
 import error
 import json { Json }
 import server/http { Request, SignedIn }
+import server/store
 import server/verbs { Verbs }
 import ./packages { Summary }
 import ./records { Heat, Line, Shipment, TypedHeat, heat_of }
-import ./search { Paging }
-import ./state { database, State }
+import ./search { Paging, is_past }
+import ./state { database, ShipmentIndexes, State }
 
 pub fn add_routes(edit router: http.Router<Text>) { router.read("GET /shipments", list) }
 
@@ -22,16 +25,46 @@ data Page { shipments: List<Summary>, next: Text? }
 Page is Json { writes_null = true }
 
 fn list(_: SignedIn<Text>, request: Request, filters: Filters, paging: Paging) -> Page {
+  claim before page_of(_, wanted, asked) { wanted == filters and asked == paging }
+
   database.read(request, state => page_of(state, filters, paging))
 }
 
 fn page_of(state: State, filters: Filters, paging: Paging) -> Page {
+  claim succeeds == if paging.after is some(id) { state.shipments.has(id) } else { true }
+  claim if succeeds { are_in_order(result.shipments, state, filters, paging.after) }
+  claim if succeeds {
+    result.shipments.size <= paging.limit
+      and if result.next is not none {
+        result.shipments.size == paging.limit and result.next == result.shipments.last()?.id
+      }
+  }
+
+  // It leaves out a shipment that's due only if its cursor leads on to that one.
+  claim if succeeds {
+    every id: Text {
+      if is_due(id, state, filters, paging.after) {
+        result.shipments.any(shown => shown.id == id) or (result.next is some(last) and last < id)
+      }
+    }
+  }
+
   if paging.after is some(id) and not state.shipments.has(id) {
     fail error.with_field(error.bad_request("isn't a shipment's id"), "after")
   }
 
   var found = List<Summary>()
-  for id in candidates(state, filters, paging.after) {
+  ids = candidates(state, filters, paging.after)
+  for done, id in ids {
+    invariant found.size <= paging.limit and are_in_order(found, state, filters, paging.after)
+    invariant every shown in found {
+      every i in done..ids.size { shown.id < ids[i] }
+    }
+
+    invariant every i in 0..done {
+      if is_due(ids[i], state, filters, paging.after) { found.any(shown => shown.id == ids[i]) }
+    }
+
     shown = summary_if_matching(state, id, filters) else continue
     if found.size == paging.limit {
       return Page { next: found[found.size - 1].id, shipments: found }
@@ -45,6 +78,10 @@ fn page_of(state: State, filters: Filters, paging: Paging) -> Page {
 
 // This doesn't copy the row, which may list thousands of pieces.
 fn summary_if_matching(state: State, id: Str, filters: Filters) -> Summary? {
+  claim state.shipments.row(id) is some(shipment)
+    and (result is not none) == is_wanted(state, shipment, filters)
+  claim if result is some(shown) { shown.id == id and shown.is_true_to(state) }
+
   state.shipments.read(id, shipment => {
     if matches(state, shipment, filters) {
       some(packages.summary(state, id, shipment))
@@ -55,6 +92,8 @@ fn summary_if_matching(state: State, id: Str, filters: Filters) -> Summary? {
 }
 
 fn matches(state: State, shipment: Shipment, filters: Filters) -> Bool {
+  claim result == is_wanted(state, shipment, filters)
+
   if filters.customer is some(customer) and shipment.customer != customer { return false }
   if filters.order is some(order) and shipment.order != order { return false }
   if filters.heat is some(heat) and not has_heat(state, shipment, heat_of(heat)) { return false }
@@ -68,32 +107,134 @@ fn has_heat(state: State, shipment: Shipment, heat: Heat) -> Bool {
 // Returns the ids past the cursor that may match, in order. It asks an index where there is one, so
 // that a search doesn't read every shipment.
 fn candidates(state: State, filters: Filters, after: Text?) -> List<Text> {
-  if filters.order is some(order) {
-    return state.shipments.all_with_key(it => it.order, order).after(after).keys()
+  claim rises(result)
+  claim every id in result { is_past(id, after) }
+  claim every id: Text {
+    if is_due(id, state, filters, after) { result.has(id) }
   }
 
-  if filters.heat is some(typed) {
-    heat = heat_of(typed)
-    plate_ids = state.plates.all_with_key(it => it.heat, heat).keys()
-    sent_as = state.shipments.all_with_key(it => it.heat, heat).after(after).keys()
-    return in_order(sent_as + ids_with_plates(state, plate_ids, after))
-  }
+  if filters.order is some(order) { return ids_with(state, it => it.order, order, after) }
 
+  if filters.heat is some(heat) { return in_order(ids_of_heat(state, heat_of(heat), after)) }
   if filters.customer is some(customer) {
-    return state.shipments.all_with_key(it => it.customer, customer).after(after).keys()
+    return ids_with(state, it => it.customer, customer, after)
   }
 
-  if filters.outdated == "true" {
-    plate_ids = in_order(state.certificates.all_by(it => it.withdrawn).keys().map(key => key.0))
-    return in_order(ids_with_plates(state, plate_ids, after))
+  if filters.outdated == "true" { return in_order(ids_with_withdrawals(state, after)) }
+
+  walk = state.shipments.all().after(after)
+  prove every id: Text {
+    if walk.plan.rows.get(id) is not none { is_past(id, after) }
   }
 
-  state.shipments.all().after(after).keys()
+  walk.keys()
+}
+
+fn ids_of_heat(state: State, heat: Heat, after: Text?) -> List<Text> {
+  claim every id in result { is_past(id, after) }
+  claim every id: Text {
+    if state.shipments.row(id) is some(shipment)
+        and is_past(id, after)
+        and is_of_heat(state, shipment, heat) {
+      result.has(id)
+    }
+  }
+
+  plate_ids = state.plates.all_with_key(it => it.heat, heat).keys()
+  prove every id: Text {
+    if state.plates.row(id)?.heat == heat { plate_ids.has(id) }
+  }
+
+  ids_sent_as(state, heat, after) + ids_with_plates(state, plate_ids, after)
+}
+
+fn ids_sent_as(state: State, heat: Text, after: Text?) -> List<Text> {
+  claim every id in result { is_past(id, after) }
+  claim every id: Text {
+    if state.shipments.row(id) is some(shipment)
+        and is_past(id, after)
+        and shipment.plates.any(plate => plate.heat == heat) {
+      result.has(id)
+    }
+  }
+
+  ids_with(state, it => it.heat, heat, after)
+}
+
+// Returns the shipments that have steel from a plate with a withdrawn certificate.
+fn ids_with_withdrawals(state: State, after: Text?) -> List<Text> {
+  claim every id in result { is_past(id, after) }
+  claim every id: Text {
+    if state.shipments.row(id) is some(shipment)
+        and is_past(id, after)
+        and packages.needs_a_call(state, shipment) {
+      result.has(id)
+    }
+  }
+
+  plate_ids = in_order(state.certificates.all_by(it => it.withdrawn).keys().map(key => key.0))
+  prove every plate_id: Text, id: Text {
+    if state.certificates.row((plate_id, id)) is some(stored) and stored.withdrawn is not none {
+      plate_ids.has(plate_id)
+    }
+  }
+
+  ids_with_plates(state, plate_ids, after)
+}
+
+// Returns the ids past the cursor that an index has under this key, in order.
+inline fn ids_with(
+  state: State,
+  index: pure fn(ShipmentIndexes) -> store.Index<Text>,
+  key: Text,
+  after: Text?,
+) -> List<Text> {
+  walk = state.shipments.all_with_key(index, key).after(after)
+  prove every id: Text {
+    if walk.plan.rows.get(id) is not none { is_past(id, after) }
+  }
+
+  walk.keys()
 }
 
 fn ids_with_plates(state: State, plate_ids: [Text], after: Text?) -> List<Text> {
-  plate_ids.flat_map(id => state.shipments.all_with_key(it => it.plate_id, id).after(after).keys())
+  claim every id in result { is_past(id, after) }
+  claim every id: Text {
+    if state.shipments.row(id) is some(shipment)
+        and is_past(id, after)
+        and shipment.plates.any(plate => plate_ids.has(plate.plate_id)) {
+      result.has(id)
+    }
+  }
+
+  var ids = List<Text>()
+  for done, plate_id in plate_ids {
+    invariant every id in ids { is_past(id, after) }
+    invariant every i in 0..done {
+      every id: Text {
+        if has_plate(state, id, plate_ids[i]) and is_past(id, after) { ids.has(id) }
+      }
+    }
+
+    ids.append(ids_with_plate(state, plate_id, after))
+  }
+
+  ids
+}
+
+fn ids_with_plate(state: State, plate_id: Text, after: Text?) -> List<Text> {
+  claim every id in result { is_past(id, after) }
+  claim every id: Text {
+    if has_plate(state, id, plate_id) and is_past(id, after) { result.has(id) }
+  }
+
+  ids_with(state, it => it.plate_id, plate_id, after)
 }
 
 // Sorts the ids, and drops repeats.
-fn in_order(ids: [Text]) -> List<Text> { Set.of(ids).into_list().sorted() }
+fn in_order(ids: [Text]) -> List<Text> {
+  claim rises(result)
+  claim every id: Text { result.has(id) == ids.has(id) }
+
+  Set.of(ids).into_list().sorted()
+}

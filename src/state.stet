@@ -529,8 +529,8 @@ spec fn State.cuts_hold_their_parents(self) -> Bool {
   }
 }
 
-// The pieces of each shipment in force are marked as gone in it, and no others are. The same goes
-// for this.
+// The pieces of each shipment in force are marked as gone in it, and no others are. This too
+// is true of a new State, and after every change.
 spec fn State.shipments_hold_their_pieces(self) -> Bool {
   every id: Text, piece_id: Text {
     (@pieces.row(piece_id)?.status == :shipped(id))
@@ -540,7 +540,7 @@ spec fn State.shipments_hold_their_pieces(self) -> Bool {
   }
 }
 
-// Each shipment lists the plates of its pieces, and no others. The same goes for this.
+// Each shipment lists the plates of its pieces, and no others. This also holds from the start.
 pub spec fn State.shipments_list_their_plates(self) -> Bool {
   every id: Text {
     if @shipments.row(id) is some(shipment) {
