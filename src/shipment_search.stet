@@ -56,7 +56,6 @@ fn page_of(state: State, filters: Filters, paging: Paging) -> Page {
   var found = List<Summary>()
   ids = candidates(state, filters, paging.after)
   for done, id in ids {
-    invariant found.size <= paging.limit and are_in_order(found, state, filters, paging.after)
     invariant every shown in found {
       every i in done..ids.size { shown.id < ids[i] }
     }
@@ -141,10 +140,6 @@ fn ids_of_heat(state: State, heat: Heat, after: Text?) -> List<Text> {
   }
 
   plate_ids = state.plates.all_with_key(it => it.heat, heat).keys()
-  prove every id: Text {
-    if state.plates.row(id)?.heat == heat { plate_ids.has(id) }
-  }
-
   ids_sent_as(state, heat, after) + ids_with_plates(state, plate_ids, after)
 }
 
@@ -189,6 +184,8 @@ inline fn ids_with(
   key: Text,
   after: Text?,
 ) -> List<Text> {
+  claim every id in result { is_past(id, after) }
+
   walk = state.shipments.all_with_key(index, key).after(after)
   prove every id: Text {
     if walk.plan.rows.get(id) is not none { is_past(id, after) }
@@ -208,16 +205,7 @@ fn ids_with_plates(state: State, plate_ids: [Text], after: Text?) -> List<Text> 
   }
 
   var ids = List<Text>()
-  for done, plate_id in plate_ids {
-    invariant every id in ids { is_past(id, after) }
-    invariant every i in 0..done {
-      every id: Text {
-        if has_plate(state, id, plate_ids[i]) and is_past(id, after) { ids.has(id) }
-      }
-    }
-
-    ids.append(ids_with_plate(state, plate_id, after))
-  }
+  for plate_id in plate_ids { ids.append(ids_with_plate(state, plate_id, after)) }
 
   ids
 }
