@@ -1,7 +1,7 @@
 # Notes
 
 ## Open questions
-None.
+1. Should a package follow a label that's corrected after the piece was shipped? The ticket for labels doesn't name packages, and rule 9 says that a shipment's pieces never change. So for now the correction is accepted, and the package keeps the label that the customer was given.
 
 ## Rules that must always hold
 1. A cut's parts, remnants and scrap weigh exactly what its parent did, so no steel appears or vanishes.
@@ -10,10 +10,11 @@ None.
 4. A search by heat finds every piece of that heat, and no other.
 5. No piece carries a certificate in force for another heat.
 6. Nothing that was recorded is lost, and every entry says who made it and when. A mistake is corrected by an entry that says who, when and why.
-7. Only clerks register plates or ship pieces, only operators record cuts, and only inspectors attach certificates later or correct entries, which includes voiding a shipment.
+7. Only clerks register plates or ship pieces, only operators record cuts, and only inspectors attach certificates later or correct entries, which includes correcting a label and voiding a shipment.
 8. No piece is in two shipments that aren't void, or is both shipped and cut, even if two people submit together.
-9. Nothing ships without a certificate in force, and the pieces, heats and certificates that a shipment went with never change.
+9. Nothing ships without a certificate in force, and the pieces, heats and certificates that a shipment went with never change. That includes the pieces' labels.
 10. A search of shipments by heat finds every one that has steel of that heat, or was sent as having it, and no other.
+11. Correcting a label changes no piece's id, kind, weight, heat or status.
 
 ## Other rules
 - A certificate belongs to one plate and not to a whole heat, since two mills can use the same heat number. It has to be attached to each plate that it covers.
@@ -27,12 +28,14 @@ None.
 - A label, a reason, a customer, an order and each text of a certificate take at most 200 bytes.
 - Searches and lists include pieces that were cut, shipped or voided, and show that in `status`. A piece that's made while a client is paging, or whose plate is corrected to that heat meanwhile, may be missing if its plate was already passed. So repeat a recall's search once cutting has stopped.
 - A plate's list refuses an `after` from another plate, and a search for pieces refuses one from a plate that never had its heat. Any other piece's id is taken as a place in the list, whichever reply it came from.
-- A wrong weight or label is corrected by voiding the entry and making it again, which gives its pieces new ids. Voiding and withdrawing can't be undone.
+- A wrong weight is corrected by voiding the entry and making it again, which gives its pieces new ids. Voiding and withdrawing can't be undone.
+- Any piece that isn't void may have its label corrected or cleared, as often as needed, even once it's cut or shipped. Pieces that were cut from it keep their own labels, and a piece that's voided later keeps its former ones.
+- Correcting a void piece's label is refused with `voided`, and otherwise sending the label that it has is refused with `same_label`. Labels are compared exactly, so case and spaces matter. Two pieces may have the same label.
 - Nothing notices a plate or a certificate that's entered twice, unless one person sends both within a day, with the same idempotency key. A second entry of a plate counts as more steel until an inspector voids it.
 - A shipment has 1 to 5,000 different pieces, each an uncut part, remnant or whole plate. All of them ship or none, and their plates may have at most 200 certificates in force between them.
 - A refused shipment names its first piece at fault, in the order sent: 404 if it's unknown, or else the first that applies of `voided`, `already_cut`, `already_shipped`, `not_shippable` and `no_certificate`. `too_many_certificates` comes only once every piece has passed.
 - A shipped piece can't be cut, and neither its cut nor, if it's a whole plate, its plate can be voided. That's `already_shipped`, unless `has_later_cuts` applies too. Its weight counts in its plate's `shipped_kg` alone.
-- A shipment is outdated just when it isn't void and a certificate that went with it has since been withdrawn. A certificate that's attached later doesn't make it so.
+- A shipment is outdated just when it isn't void and a certificate that went with it has since been withdrawn. A certificate that's attached later doesn't make it so, and nor does a corrected label.
 - Voiding a shipment makes its pieces uncut again, and keeps its package. To correct a package, void it and ship again.
 - A search of shipments by heat goes by the heat that each plate was shipped under and the one that it has now, and not by any that it had before or in between. Void shipments are found too.
 - A filter of shipments that's blank, or that no shipment could match, such as a heat with a space, gets 400. Any shipment's id serves as `after`, and an empty one asks for the first page. A shipment that comes to match while a client is paging is missing if it was already passed.
