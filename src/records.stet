@@ -26,6 +26,7 @@ pub data Stamp { user_id: Text, name: Text, at: Moment }
 pub data Correction { reason: Line, made: Stamp }
 
 pub data FormerHeat { heat: Heat, corrected: Correction }
+pub data FormerLabel { label: Label, corrected: Correction }
 
 // What all of a plate's pieces share. The plate itself is also a Piece, under the same id.
 pub data Plate {

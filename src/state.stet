@@ -3,7 +3,7 @@
 import error
 import server/saved_state { Tx }
 import server/store
-import ./records { Certificate, Correction, Cut, Piece, Plate, Shipment, Stamp }
+import ./records { Certificate, Correction, Cut, FormerLabel, Piece, Plate, Shipment, Stamp }
 
 // The sign-in library's lowest role for someone who manages accounts. It allows no work on steel.
 pub const admin_role = 1
@@ -77,6 +77,10 @@ pub type State {
   pub cuts: store.Table<Text, Cut> = store.Table(),
   pub certificates: Certificates = store.Table(),
   pub shipments: store.Table<Text, Shipment, store.InMemory, ShipmentIndexes> = store.Table(),
+
+  // By piece, and oldest first. They have no limit, so they're kept out of the pieces' own rows,
+  // which are read and written by the thousand.
+  pub former_labels: store.Table<Text, List<FormerLabel>> = store.Table(),
 }
 
 pub State is store.Tables
@@ -88,6 +92,10 @@ pub fn State.plate_of(self, piece: Piece) -> Plate {
 // For an id that's known to be a piece's.
 pub fn State.piece(self, id: Str) -> Piece {
   @pieces.get(id) else panic("a piece is never removed")
+}
+
+pub fn State.former_labels_of(self, piece_id: Str) -> List<FormerLabel> {
+  @former_labels.get(piece_id) else []
 }
 
 pub spec fn State.is_in_force(self, plate_id: Text, id: Text) -> Bool {
@@ -125,7 +133,7 @@ pub State is saved_state.Stored {
   // This runs after every change. If a rule is broken, nothing is saved.
   fn rules(before: State, after: State, edit tx: Tx) {
     // A new table won't compile until it's listed here. Give it rules.
-    State { people, plates, pieces, cuts, certificates, shipments } = after
+    State { people, plates, pieces, cuts, certificates, shipments, former_labels } = after
 
     // Who may do what.
 
@@ -175,6 +183,10 @@ pub State is saved_state.Stored {
       tx.keeps_rule("a clerk makes a shipment, and an inspector voids it", shipments_by_job)
     proved require kept_shipments_by_job
 
+    labels_by_job = former_labels.all_changes(before.former_labels, (_, _, _) => is_inspector)
+    kept_labels_by_job = tx.keeps_rule("only an inspector corrects a label", labels_by_job)
+    proved require kept_labels_by_job
+
     // Nothing that was recorded is lost.
 
     plates_stay = plates.all_changes(before.plates, (_, old_plate, new_plate) => {
@@ -188,9 +200,12 @@ pub State is saved_state.Stored {
       proved require after.keeps_heats_of(before)
     }
 
-    pieces_stay = pieces.all_changes(before.pieces, (_, old_piece, new_piece) => {
+    pieces_stay = pieces.all_changes(before.pieces, (id, old_piece, new_piece) => {
       was = old_piece else return true
-      new_piece is some(piece) and piece == Piece { ..was, status: piece.status }
+      piece = new_piece else return false
+      piece == Piece { ..was, status: piece.status }
+        or (piece == Piece { ..was, label: piece.label }
+          and after.former_labels_of(id).size > before.former_labels_of(id).size)
     })
 
     kept_pieces_stay = tx.keeps_rule("a piece is never removed or rewritten", pieces_stay)
@@ -198,6 +213,19 @@ pub State is saved_state.Stored {
     if not tx.skips_proof {
       proved require after.keeps_pieces_of(before)
     }
+
+    labels_stay = former_labels.all_changes(before.former_labels, (id, _, new_labels) => {
+      (some(was), some(labels)) = (before.pieces.get(id), new_labels) else return false
+      was.status is not :voided
+        and pieces.get(id)?.label != was.label
+        and labels.last() is some(former)
+        and former.label == was.label
+        and labels == before.former_labels_of(id) + [former]
+    })
+
+    kept_labels_stay =
+      tx.keeps_rule("former labels gain only what a piece in force has just lost", labels_stay)
+    proved require kept_labels_stay
 
     cuts_stay = cuts.all_changes(before.cuts, (_, old_cut, new_cut) => {
       was = old_cut else return true
@@ -287,6 +315,11 @@ pub State is saved_state.Stored {
         before.plates,
         it => it.former_heats,
         heats => has_stamp(heats.last()?.corrected, own),
+      )
+      and former_labels.all_new_values(
+        before.former_labels,
+        it => it.last()?.corrected,
+        new => has_stamp(new, own),
       )
     kept_corrections_stamped =
       tx.keeps_rule("a correction has its caller and the time of its change", corrections_stamped)

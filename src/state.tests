@@ -266,6 +266,85 @@ test "an inspector corrects a heat, on the record and once its certificates are 
     == "a heat isn't corrected under a certificate in force"
 }
 
+fn set_label(edit state: State, id: Str, label: records.Label) {
+  expect state.pieces.update(id, piece => { piece.label = label })
+}
+
+fn former_label(label: records.Label, by: Stamp = stamp()) -> FormerLabel {
+  FormerLabel { label, corrected: mistake(by) }
+}
+
+fn correct_label(edit state: State, id: Str, label: records.Label, by: Stamp = stamp()) {
+  former = former_label(state.piece(id).label, by)
+  state.former_labels.put(id, state.former_labels_of(id) + [former])
+  set_label(edit state, id, label)
+}
+
+// The remnant "c1" had no label, and now has "A".
+fn one_corrected_label() -> State {
+  var state = one_cut()
+  correct_label(edit state, "c1", "A")
+  state
+}
+
+test "only an inspector corrects a label, under their own stamp" {
+  id = each("p", "c1")
+  for job in Job.all {
+    expect broken_rule(
+      one_corrected_label(),
+      job.name,
+      state => correct_label(edit state, id, "B", stamp(job.name)),
+    ) == if job is :inspector { "" } else { "only an inspector corrects a label" }
+  }
+
+  for by in false_stamps() {
+    expect broken_rule(
+      one_corrected_label(),
+      "all",
+      state => correct_label(edit state, id, "B", by),
+    ) == "a correction has its caller and the time of its change"
+  }
+}
+
+test "a label changes only on the record, and nothing else about its piece changes with it" {
+  stays = "a piece is never removed or rewritten"
+  before = one_corrected_label()
+  expect broken_rule(before, "all", state => set_label(edit state, each("p", "c1"), "B")) == stays
+
+  piece = Piece { ..before.piece("c1"), label: "B" }
+  for rewritten in [
+    Piece { ..piece, kind: :part },
+    Piece { ..piece, weight: 5 },
+    Piece { ..piece, plate_id: "q" },
+    Piece { ..piece, status: :voided },
+  ] {
+    expect broken_rule(before, "all", state => {
+      correct_label(edit state, "c1", "B")
+      state.pieces.put("c1", rewritten)
+    }) == stays
+  }
+}
+
+test "former labels are never lost or made up, and a void piece gets no more" {
+  stay = "former labels gain only what a piece in force has just lost"
+  var before = one_corrected_label()
+  expect broken_rule(before, "all", state => state.former_labels.remove("c1")) == stay
+  expect broken_rule(before, "all", state => correct_label(edit state, "c1", "A")) == stay
+  expect broken_rule(before, "all", state => {
+    correct_label(edit state, "c1", "B")
+    labels = each(["", "X"], ["X", "A"])
+    state.former_labels.put("c1", labels.map(label => former_label(label)))
+  }) == stay
+
+  expect broken_rule(before, "all", state => {
+    add_plate(edit state, "q", 5)
+    correct_label(edit state, "q", "B")
+  }) == stay
+
+  void_cut(edit before, ["c1", "c2"])
+  expect broken_rule(before, "all", state => correct_label(edit state, "c1", "B")) == stay
+}
+
 test "a person is never removed or renamed" {
   stays = "a person is never removed or renamed"
   expect broken_rule(one_plate(), "all", admin_role, state => state.people.remove("clerk")) == stays
