@@ -74,8 +74,8 @@ pub data PackedPlate is Json {
 pub data Package is Json { summary: format.Flat<Summary>, plates: List<PackedPlate> }
 
 // Whether it has the heat and the certificates that went with the plate, and the plate's share of
-// these pieces.
-spec fn PackedPlate.shows(self, sent: ShippedPlate, piece_ids: [Text], state: State) -> Bool {
+// the shipment's pieces.
+spec fn PackedPlate.shows(self, sent: ShippedPlate, shipment: Shipment, state: State) -> Bool {
   @plate_id == sent.plate_id
     and @heat == sent.heat
     and @certificates.size == sent.certificate_ids.size
@@ -84,14 +84,14 @@ spec fn PackedPlate.shows(self, sent: ShippedPlate, piece_ids: [Text], state: St
         and @certificates[i].is_true_to(state, @plate_id)
     })
     and (every shown in @pieces {
-      piece_ids.has(shown.id)
+      shipment.piece_ids.has(shown.id)
         and state.pieces.row(shown.id) is some(stored)
         and stored.plate_id == @plate_id
         and shown.kind == stored.kind
-        and shown.label == stored.label
+        and shown.label == state.label_as_shipped(shipment, shown.id, stored)
         and shown.weight_kg == stored.weight
     })
-    and every id in piece_ids {
+    and every id in shipment.piece_ids {
       if state.pieces.row(id)?.plate_id == @plate_id { @pieces.any(shown => shown.id == id) }
     }
 }
@@ -104,7 +104,7 @@ pub fn package_of(state: State, id: Str) -> Package {
 
   claim if succeeds and state.shipments.row(id) is some(shipment) {
     result.plates.size == shipment.plates.size and every i in 0..shipment.plates.size {
-      result.plates[i].shows(shipment.plates[i], shipment.piece_ids, state)
+      result.plates[i].shows(shipment.plates[i], shipment, state)
     }
   }
 
@@ -112,12 +112,17 @@ pub fn package_of(state: State, id: Str) -> Package {
   pieces = shipment.piece_ids.map(piece_id => (piece_id, state.piece(piece_id)))
   Package {
     summary: format.Flat(summary(state, id, shipment)),
-    plates: shipment.plates.map(plate => packed_plate(state, plate, pieces)),
+    plates: shipment.plates.map(plate => packed_plate(state, shipment, plate, pieces)),
   }
 }
 
 // `pieces` are those of the whole shipment, with their ids.
-fn packed_plate(state: State, plate: ShippedPlate, pieces: [(Text, Piece)]) -> PackedPlate {
+fn packed_plate(
+  state: State,
+  shipment: Shipment,
+  plate: ShippedPlate,
+  pieces: [(Text, Piece)],
+) -> PackedPlate {
   ShippedPlate { plate_id, heat, certificate_ids } = plate
   PackedPlate {
     plate_id,
@@ -131,7 +136,7 @@ fn packed_plate(state: State, plate: ShippedPlate, pieces: [(Text, Piece)]) -> P
       .map(((id, piece)) => PackedPiece {
         id,
         kind: piece.kind,
-        label: piece.label,
+        label: state.label_as_shipped(shipment, id, piece),
         weight_kg: piece.weight,
       }),
   }

@@ -103,4 +103,8 @@ pub data Shipment {
   weight: Kg,
   shipped: Stamp,
   voided: Correction? = none,
+
+  // The labels that had been corrected before it left, by piece. The other pieces went with their
+  // first ones, as did all that were shipped before labels could be corrected.
+  corrected_labels: Map<Text, Label> = Map(),
 }

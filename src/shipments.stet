@@ -6,7 +6,7 @@ import server/saved_state { Tx }
 import server/verbs { Verbs }
 import ./access { Why }
 import ./packages { Package }
-import ./records { Correction, Line, Piece, Shipment, ShippedPlate }
+import ./records { Correction, Label, Line, Piece, Shipment, ShippedPlate }
 import ./state { database, State }
 
 pub fn add_routes(edit router: http.Router<Text>) {
@@ -88,6 +88,11 @@ fn plates_of(state: State, piece_ids: [Text]) -> List<ShippedPlate> {
   })
 }
 
+// Returns the present label of each of these pieces that has had another.
+fn corrected_labels_of(state: State, piece_ids: [Text]) -> Map<Text, Label> {
+  Map.of(piece_ids.filter(id => state.former_labels.has(id)), id => (id, state.piece(id).label))
+}
+
 // Returns the new shipment's id.
 fn add_shipment(edit state: State, edit tx: Tx, new: NewShipment) -> Text {
   claim if succeeds {
@@ -130,7 +135,9 @@ fn add_shipment(edit state: State, edit tx: Tx, new: NewShipment) -> Text {
 
   id = tx.new_id()
   weight = piece_ids.sum(piece_id => state.piece(piece_id).weight)
-  state.shipments.insert(id, Shipment { customer, order, piece_ids, plates, weight, shipped })
+  corrected_labels = corrected_labels_of(state, piece_ids)
+  shipment = Shipment { customer, order, piece_ids, plates, weight, shipped, corrected_labels }
+  state.shipments.insert(id, shipment)
   for done, piece_id in piece_ids {
     invariant every i in 0..done { state.pieces.row(piece_ids[i])?.status == :shipped(id) }
     invariant every key: Text {

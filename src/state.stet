@@ -3,7 +3,7 @@
 import error
 import server/saved_state { Tx }
 import server/store
-import ./records { Certificate, Correction, Cut, FormerLabel, Piece, Plate, Shipment, Stamp }
+import ./records { Certificate, Correction, Cut, FormerLabel, Label, Piece, Plate, Shipment, Stamp }
 
 // The sign-in library's lowest role for someone who manages accounts. It allows no work on steel.
 pub const admin_role = 1
@@ -96,6 +96,12 @@ pub fn State.piece(self, id: Str) -> Piece {
 
 pub fn State.former_labels_of(self, piece_id: Str) -> List<FormerLabel> {
   @former_labels.get(piece_id) else []
+}
+
+// The label that one of a shipment's pieces went with. `piece` is the row of `id`.
+pub fn State.label_as_shipped(self, shipment: Shipment, id: Str, piece: Piece) -> Label {
+  if shipment.corrected_labels.get(id) is some(label) { return label }
+  @former_labels.read(id, labels => labels.first()?.label else piece.label) else piece.label
 }
 
 pub spec fn State.is_in_force(self, plate_id: Text, id: Text) -> Bool {
@@ -412,6 +418,17 @@ pub State is saved_state.Stored {
     if not tx.skips_proof {
       proved require if before.shipments_list_their_plates() { after.shipments_list_their_plates() }
     }
+
+    has_labels = shipments.all_changes(before.shipments, (_, old_shipment, new_shipment) => {
+      (none, some(shipment)) = (old_shipment, new_shipment) else return true
+      shipment.piece_ids.all(id => {
+        before.pieces.get(id) is some(piece)
+          and before.label_as_shipped(shipment, id, piece) == piece.label
+      })
+    })
+
+    kept_has_labels = tx.keeps_rule("a piece ships with the label that it has", has_labels)
+    proved require kept_has_labels
 
     is_certified = shipments.all_changes(before.shipments, (_, old_shipment, new_shipment) => {
       (none, some(shipment)) = (old_shipment, new_shipment) else return true

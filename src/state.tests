@@ -555,3 +555,23 @@ test "a shipment has its pieces' plates, with their heats and certificates in fo
   expect rule_broken_by_shipping(before, sent) == certified
   expect rule_broken_by_shipping(before, Shipment { ..sent, plates: [bare] }) == certified
 }
+
+test "a piece ships with the label that it has, which later corrections leave on the record" {
+  var before = ready_to_ship()
+  correct_label(edit before, "c1", "A")
+  sent = Shipment { ..shipment_of(["c1", "c2"]), corrected_labels: Map.of_pairs([("c1", "A")]) }
+  expect rule_broken_by_shipping(before, sent) == ""
+  for wrong in [
+    shipment_of(["c1"]),
+    Shipment { ..sent, corrected_labels: Map.of_pairs([("c1", "B")]) },
+    Shipment { ..sent, corrected_labels: Map.of_pairs([("c1", "A"), ("c2", "A")]) },
+  ] {
+    expect rule_broken_by_shipping(before, wrong) == "a piece ships with the label that it has"
+  }
+
+  for label in ["B", "C"] {
+    for id in sent.piece_ids { correct_label(edit before, id, label) }
+    expect sent.piece_ids.map(id => before.label_as_shipped(sent, id, before.piece(id)))
+      == ["A", ""]
+  }
+}
