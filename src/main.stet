@@ -11,6 +11,7 @@ import server/members
 import server/saved_state
 import ./certificates
 import ./cuts
+import ./labels
 import ./people
 import ./plates
 import ./search
@@ -23,6 +24,7 @@ fn add_routes(edit router: http.Router<Text>) {
   people.add_routes(edit router)
   plates.add_routes(edit router)
   cuts.add_routes(edit router)
+  labels.add_routes(edit router)
   certificates.add_routes(edit router)
   tracing.add_routes(edit router)
   search.add_routes(edit router)

@@ -86,6 +86,7 @@ fn set_up_crew(name: Str) -> Customer {
   plate = shop.plate("H1", "2")
   _ = shop.withdraw(plate, shop.certify(plate, "H1", name).text_at("id"))
   _ = shop.correct_heat(plate, "H2")
+  _ = shop.correct_label(plate, name)
   _ = shop.certify(plate, "H2", name)
   _ = shop.void_cut(shop.cut(plate, "part 1, scrap 1").text_at("id"))
   _ = shop.cut(ids_in(shop.cut(plate, "remnant 2"))[0], "remnant 2")

@@ -117,6 +117,14 @@ pub fn Shop.correct_heat(self, plate_id: Str, heat: Str) -> Reply {
   )
 }
 
+pub fn label_json(label: Str, reason: Str = "typo") -> Text {
+  json.object().put("label", label).put("reason", reason).finish()
+}
+
+pub fn Shop.correct_label(self, piece_id: Str, label: Str) -> Reply {
+  @inspector.post("/pieces/{piece_id}/label", label_json(label))
+}
+
 // Returns the id of a new plate, which has the certificate MC-1.
 pub fn Shop.certified_plate(self, heat: Str, kg: Str) -> Text {
   plate = @plate(heat, kg)

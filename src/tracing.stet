@@ -5,7 +5,7 @@ import json { Json }
 import server/http { Request, SignedIn }
 import server/verbs { Verbs }
 import ./certificates { CertificateReply }
-import ./replies { PieceReply, StampReply }
+import ./replies { CorrectionReply, PieceReply, StampReply }
 import ./state { database, State }
 
 pub fn add_routes(edit router: http.Router<Text>) {
@@ -13,13 +13,19 @@ pub fn add_routes(edit router: http.Router<Text>) {
   router.read("GET /pieces/:id/trace", trace_piece)
 }
 
-data CertifiedPiece is Json { piece: format.Flat<PieceReply>, certificates: List<CertificateReply> }
+pub data FormerLabelReply is Json { label: Text, corrected: CorrectionReply }
+
+pub data CertifiedPiece is Json {
+  piece: format.Flat<PieceReply>,
+  former_labels: List<FormerLabelReply>,
+  certificates: List<CertificateReply>,
+}
 
 fn show(_: SignedIn<Text>, request: Request, id: Str) -> CertifiedPiece {
   database.read(request, state => certified_piece(state, id))
 }
 
-fn certified_piece(state: State, id: Str) -> CertifiedPiece {
+pub fn certified_piece(state: State, id: Str) -> CertifiedPiece {
   claim succeeds == state.pieces.has(id)
   claim if succeeds {
     piece = result.piece.value
@@ -31,6 +37,10 @@ fn certified_piece(state: State, id: Str) -> CertifiedPiece {
   stored = error.found(state.pieces.get(id))
   CertifiedPiece {
     piece: format.Flat(replies.piece(state, id, stored)),
+    former_labels: state.former_labels_of(id).map(former => FormerLabelReply {
+      label: former.label,
+      corrected: replies.correction(former.corrected),
+    }),
     certificates: certificates.carried_by(state, stored.plate_id),
   }
 }
