@@ -3,12 +3,20 @@
 // has its own types for the replies, so that it shares no mistake with the server.
 import json { Json }
 import server/scenarios { Reply, TestClient, checkpoint, kill, start, wait }
-import ./shop { Shop, hire, ids_in, is_error, is_refused, shipment_json, with_shop }
+import ./shop { Shop, hire, ids_in, is_error, is_refused, label_json, shipment_json, with_shop }
 
 // With so few values, steps often meet the same piece or heat.
 type Heat = h1 | h2
 type Kind = part | remnant | scrap
 type Customer = acme | brill
+
+table Mark | label: Str {
+  blank    | ""
+  lower    | "bp-1"
+  upper    | "BP-1"
+  spaced   | "BP-1 "
+}
+
 type Pick = Int where 0 <= it <= 11
 type Grams = Int where 1 <= it <= 1_000_000_000
 type Slip = Int where -1 <= it <= 1  // in grams
@@ -29,6 +37,7 @@ type Step =
   | void_cut(cut: Pick)
   | void_plate(plate: Pick)
   | correct_heat(plate: Pick, heat: Heat)
+  | correct_label(piece: Pick, mark: Mark)
   | ship(first: Pick, more: Picks, customer: Customer)
   | try_ship(first: Pick, more: Picks, customer: Customer)
   | void_shipment(shipment: Pick)
@@ -75,6 +84,7 @@ data Certificate is Json {
 }
 
 data FormerHeat is Json { heat: Text, corrected: Correction }
+data FormerLabel is Json { label: Text, corrected: Correction }
 
 data Balance is Json {
   uncut_plate_kg: Kg,
@@ -140,8 +150,9 @@ data Item {
   recorded: Stamp,
   ancestors: List<Text> = [],            // from the plate down
   certificates: List<Certificate> = [],  // with those that were withdrawn
-  former_heats: List<FormerHeat> = [],   // of a plate
-  voided: Correction? = none,            // of a plate
+  former_labels: List<FormerLabel> = [],
+  former_heats: List<FormerHeat> = [],  // of a plate
+  voided: Correction? = none,           // of a plate
 }
 
 fn Item.in_force(self) -> List<Certificate> { @certificates.filter(it => it.withdrawn is none) }
@@ -329,7 +340,8 @@ fn Model.cut(edit self, turn: Turn, parent: Item, shares: Shares, rest: Kind, sl
       made_by_cut: cut.id,
     }
 
-    @items.push(Item { ..parent, piece, recorded, ancestors: parent.ancestors + [parent_id] })
+    ancestors = parent.ancestors + [parent_id]
+    @items.push(Item { ..parent, piece, recorded, ancestors, former_labels: [] })
   }
 
   expect json.decode_strict<Cut>(reply.body) == @with_pieces(cut)
@@ -439,6 +451,37 @@ fn Model.item(self, id: Str) -> Item {
   @items.first_where(item => item.piece.id == id) else panic("it was recorded")
 }
 
+fn Item.expect_shown(self, reply: Reply) {
+  expect json.decode<Piece>(reply.body) == @piece
+  expect json.decode_strict<List<FormerLabel>>(reply.json_at("former_labels")) == @former_labels
+  expect json.decode_strict<List<Certificate>>(reply.json_at("certificates")) == @in_force()
+}
+
+fn Model.correct_label(edit self, turn: Turn, was: Item, label: Str) {
+  refusal: Text? = if was.piece.status == "voided" {
+    "voided"
+  } else if label == was.piece.label {
+    "same_label"
+  } else {
+    none
+  }
+
+  id = was.piece.id
+  body = label_json(label, turn.note)
+  stamp_path = "former_labels.{was.former_labels.size}.corrected"
+  (reply, stamp) = turn.post("/pieces/{id}/label", body, refusal, stamp_path) else return
+  former = FormerLabel { label: was.piece.label, corrected: turn.correction(stamp) }
+  @change(
+    piece => piece.id == id,
+    item => {
+      item.former_labels.push(former)
+      item.piece.label = label
+    },
+  )
+
+  @item(id).expect_shown(reply)
+}
+
 fn Model.package(self, shipment: Shipment) -> Package {
   var plates = List<PackedPlate>()
   for item in shipment.items {
@@ -521,6 +564,7 @@ fn Model.run(edit self, turn: Turn, step: Step) {
     :void_cut(n) => @void_cut(turn, pick(@cuts, n) else return)
     :void_plate(n) => @void_plate(turn, @plate(n).piece)
     :correct_heat(n, heat) => @correct_heat(turn, @plate(n), heat)
+    :correct_label(n, mark) => @correct_label(turn, pick(@items, n) else return, mark.label)
     :ship(first, more, customer) =>
       @ship(turn, @items.filter(item => item.refusal_to_ship() is none), [first] + more, customer)
     :try_ship(first, more, customer) => @ship(turn, @items, [first] + more, customer)
@@ -609,9 +653,7 @@ fn Model.expect_same(self, client: TestClient) {
 
   for item in @items {
     id = item.piece.id
-    shown = client.get("/pieces/{id}")
-    expect json.decode<Piece>(shown.body) == item.piece
-    expect json.decode_strict<List<Certificate>>(shown.json_at("certificates")) == item.in_force()
+    item.expect_shown(client.get("/pieces/{id}"))
 
     lineage = @items.filter(other => item.ancestors.has(other.piece.id)) + [item]
     expect json.decode_strict<Trace>(client.get("/pieces/{id}/trace").body) == Trace {
@@ -717,5 +759,33 @@ test "the server agrees with the model on a day of recalls and returns" with sce
     :ship(0, [5], :brill),
     :withdraw(2),
     :ship(0, [], :acme),
+  ]))
+}
+
+test "the server agrees with the model on a day of mistyped labels" with scenarios {
+  shares: Shares = [:part, Kind.scrap].map(kind => Share { kind, percent: 17 })
+  with_shop(shop => run_day(shop, [
+    :register(:h1, 942_503, :h1),
+    :correct_label(0, :lower),
+    :ship(0, [], :acme),
+    :correct_label(0, :upper),
+    :void_shipment(0),
+    :cut(0, shares),
+    :correct_label(0, :blank),
+    :correct_label(1, :upper),
+    :correct_label(1, :spaced),
+    :correct_label(2, :blank),
+    :ship(0, [1], :brill),
+    :correct_label(0, :lower),
+    :correct_label(2, :lower),
+    :void_shipment(0),
+    :void_cut(0),
+    :correct_label(0, :lower),
+    :ship(0, [], :acme),
+    :correct_label(3, :blank),
+    :register(:h2, 1, none),
+    :correct_label(0, :upper),
+    :void_plate(0),
+    :correct_label(0, :lower),
   ]))
 }
