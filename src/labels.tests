@@ -1,3 +1,4 @@
+import tasks
 import server/scenarios { Reply, kill, start }
 import ./shop { Shop, ids_in, is_error, label_json, with_shop }
 
@@ -163,5 +164,54 @@ test "a package keeps the labels that it left with, and shipping again gives the
     kill()
     start([])
     expect shop.clerk.get("/shipments/{id}").body == voided.body
+  })
+}
+
+test "of corrections that arrive together, each is kept, unless it repeats the label"
+    with scenarios {
+  with_shop(shop => {
+    plate = shop.plate("H1", "1")
+    replies = simulate(only: [], () => tasks.map_index(3, _ => shop.correct_label(plate, "A")))
+    expect replies.count(reply => is_error(reply, 409, "same_label")) == 2
+
+    others = ["B", "C", "D"]
+    _ = simulate(only: [], () => tasks.map_index(3, i => shop.correct_label(plate, others[i])))
+    shown = shop.piece(plate)
+    expect (former_labels(shown) + [shown.text_at("label")]).sorted() == ["", "A", "B", "C", "D"]
+  })
+}
+
+test "a piece that's corrected as it's shipped goes with one label or the other, for good"
+    with scenarios {
+  with_shop(shop => {
+    plate = shop.certified_plate("H1", "1")
+    shipper = each(0, 1)
+    replies = simulate(only: [], () => tasks.map_index(2, i => {
+      if i == shipper { shop.ship([plate]) } else { shop.correct_label(plate, "A") }
+    }))
+
+    (sent, corrected) = (replies[shipper], replies[1 - shipper])
+    expect sent.text_at("plates.0.pieces.0.label")
+      == if corrected.text_at("status") == "shipped" { "" } else { "A" }
+    expect shop.clerk.get("/shipments/{sent.text_at("id")}").body == sent.body
+    shown = shop.piece(plate)
+    expect shown.text_at("label") == "A" and shown.text_at("status") == "shipped"
+  })
+}
+
+test "whatever fails, a label is saved along with its former one, and a retry doesn't repeat it"
+    with scenarios {
+  with_shop(shop => {
+    plate = shop.plate("H1", "1")
+    inspector = shop.inspector.with_header("idempotency-key", "paint-1")
+    reply = simulate(() => inspector.post("/pieces/{plate}/label", label_json("A")))
+
+    shown = shop.piece(plate)
+    expect former_labels(shown).size == if shown.text_at("label") == "A" { 1 } else { 0 }
+    if reply.end is :status(200) { expect shown.body == reply.body }
+
+    retry = inspector.post("/pieces/{plate}/label", label_json("A"))
+    expect retry.status() == 200 and retry.body == shop.piece(plate).body
+    expect retry.text_at("label") == "A" and former_labels(retry) == [""]
   })
 }
