@@ -11,6 +11,7 @@ from concurrent.futures import ThreadPoolExecutor
 MAX_PIECES = 5000
 MAX_CERTIFICATES = 200
 DEPTH = 2000
+CORRECTIONS = 500
 # JSON takes six bytes for each of these, in a request or a reply, and no text takes more.
 LONGEST_TEXT = "\x01" * 200
 ADMIN = {"name": "admin", "password": "a long admin password"}
@@ -143,6 +144,34 @@ def largest_shipment(token):
     return package
 
 
+def correct_label(token, id, label):
+    return ok(token, "POST", f"/pieces/{id}/label", {"label": label, "reason": LONGEST_TEXT})
+
+
+def most_corrected_labels(token):
+    """Ships the most pieces, each with a corrected label, and returns the package. One of them is
+    corrected many times before it leaves, and once afterward."""
+    plate = register(token, "PAINT", MAX_PIECES)
+    pieces = [{"kind": "part", "weight_kg": 1}] * MAX_PIECES
+    parts = [piece["id"] for piece in ok(token, "POST", f"/pieces/{plate}/cut", {"pieces": pieces})["pieces"]]
+    typos = [LONGEST_TEXT[4:] + f"{i:04}" for i in range(CORRECTIONS)]
+    for typo in typos:
+        correct_label(token, parts[0], typo)
+    with ThreadPoolExecutor(16) as pool:
+        list(pool.map(lambda id: correct_label(token, id, LONGEST_TEXT), parts))
+
+    for _ in range(MAX_CERTIFICATES):
+        ok(token, "POST", f"/plates/{plate}/certificates", largest_certificate("PAINT"))
+    package = ok(token, "POST", "/shipments", shipment(parts))
+    assert [piece["label"] for piece in package["plates"][0]["pieces"]] == [LONGEST_TEXT] * MAX_PIECES
+
+    shown = correct_label(token, parts[0], "")
+    assert [former["label"] for former in shown["former_labels"]] == ["", *typos, LONGEST_TEXT]
+    assert len(shown["certificates"]) == MAX_CERTIFICATES
+    assert ok(token, "GET", f"/pieces/{parts[0]}") == shown
+    return package
+
+
 def shipping_race(token):
     with ThreadPoolExecutor(16) as pool:
         for turn in range(20):
@@ -178,6 +207,7 @@ try:
     race(token)
     most_parts_of_one_plate(token)
     package = largest_shipment(token)
+    relabeled = most_corrected_labels(token)
     shipping_race(token)
 
     server.kill()
@@ -189,6 +219,7 @@ try:
     assert count_of_heat(token, "DEEP") == 1 + 2 * DEPTH
     assert count_of_heat(token, "RACE") == 40
     assert ok(token, "GET", f"/shipments/{package['id']}") == package
+    assert ok(token, "GET", f"/shipments/{relabeled['id']}") == relabeled
     assert len(ok(token, "GET", "/shipments?heat=LOAD&outdated=false")["shipments"]) == 2
 
     server.terminate()
