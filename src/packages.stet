@@ -123,6 +123,12 @@ fn packed_plate(
   plate: ShippedPlate,
   pieces: [(Text, Piece)],
 ) -> PackedPlate {
+  proved require pieces.size == shipment.piece_ids.size and every i in 0..pieces.size {
+    pieces[i].0 == shipment.piece_ids[i] and state.pieces.row(pieces[i].0) == pieces[i].1
+  }
+
+  claim result.shows(plate, shipment, state)
+
   ShippedPlate { plate_id, heat, certificate_ids } = plate
   PackedPlate {
     plate_id,

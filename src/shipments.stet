@@ -90,6 +90,14 @@ fn plates_of(state: State, piece_ids: [Text]) -> List<ShippedPlate> {
 
 // Returns the present label of each of these pieces that has had another.
 fn corrected_labels_of(state: State, piece_ids: [Text]) -> Map<Text, Label> {
+  claim every id in piece_ids {
+    if state.former_labels.has(id) {
+      result.get(id) == state.pieces.row(id)?.label
+    } else {
+      result.get(id) is none
+    }
+  }
+
   Map.of(piece_ids.filter(id => state.former_labels.has(id)), id => (id, state.piece(id).label))
 }
 
@@ -113,6 +121,8 @@ fn add_shipment(edit state: State, edit tx: Tx, new: NewShipment) -> Text {
       and shipment.piece_ids == new.piece_ids
       and every plate in shipment.plates {
         (old state).has_just_in_force(plate.plate_id, plate.certificate_ids)
+          and not plate.certificate_ids.is_empty()
+          and (old state).plates.row(plate.plate_id)?.heat == plate.heat
       }
   }
 

@@ -95,6 +95,9 @@ pub fn State.piece(self, id: Str) -> Piece {
 }
 
 pub fn State.former_labels_of(self, piece_id: Str) -> List<FormerLabel> {
+  // A route and a rule both call this, so only this claim would notice a mistake in it.
+  claim result == (@former_labels.row(piece_id) else [])
+
   @former_labels.get(piece_id) else []
 }
 
@@ -192,6 +195,9 @@ pub State is saved_state.Stored {
     labels_by_job = former_labels.all_changes(before.former_labels, (_, _, _) => is_inspector)
     kept_labels_by_job = tx.keeps_rule("only an inspector corrects a label", labels_by_job)
     proved require kept_labels_by_job
+    if not tx.skips_proof {
+      proved require is_inspector or after.keeps_labels_of(before)
+    }
 
     // Nothing that was recorded is lost.
 
@@ -429,6 +435,9 @@ pub State is saved_state.Stored {
 
     kept_has_labels = tx.keeps_rule("a piece ships with the label that it has", has_labels)
     proved require kept_has_labels
+    if not tx.skips_proof {
+      proved require after.keeps_shipped_labels_of(before)
+    }
 
     is_certified = shipments.all_changes(before.shipments, (_, old_shipment, new_shipment) => {
       (none, some(shipment)) = (old_shipment, new_shipment) else return true
@@ -632,6 +641,24 @@ pub spec fn State.keeps_heats_of(self, earlier: State) -> Bool {
   every id: Text, heat: Text {
     if earlier.plates.row(id) is some(was) and was.has_had(heat) {
       @plates.row(id) is some(plate) and plate.has_had(heat)
+    }
+  }
+}
+
+// Whether every earlier piece still has the same label.
+spec fn State.keeps_labels_of(self, earlier: State) -> Bool {
+  every id: Text {
+    if earlier.pieces.row(id) is some(was) { @pieces.row(id)?.label == was.label }
+  }
+}
+
+// Whether every shipment gives each earlier piece the label that it did before, whatever has been
+// corrected since. `State.rules` shows that this is so after any change.
+spec fn State.keeps_shipped_labels_of(self, earlier: State) -> Bool {
+  every shipment_id: Text, id: Text {
+    if @shipments.row(shipment_id) is some(shipment) and earlier.pieces.row(id) is some(was) {
+      @pieces.row(id) is some(piece)
+        and @label_as_shipped(shipment, id, piece) == earlier.label_as_shipped(shipment, id, was)
     }
   }
 }

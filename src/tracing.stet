@@ -34,6 +34,14 @@ pub fn certified_piece(state: State, id: Str) -> CertifiedPiece {
       and certificates.are_in_force(result.certificates, state, piece.plate_id)
   }
 
+  claim if succeeds {
+    kept = state.former_labels.row(id) else []
+    result.former_labels.size == kept.size and every i in 0..kept.size {
+      result.former_labels[i].label == kept[i].label
+        and replies.shows_correction(result.former_labels[i].corrected, kept[i].corrected)
+    }
+  }
+
   stored = error.found(state.pieces.get(id))
   CertifiedPiece {
     piece: format.Flat(replies.piece(state, id, stored)),
