@@ -1,7 +1,7 @@
 # Notes
 
 ## Open questions
-1. Should a package follow a label that's corrected after the piece was shipped? The ticket for labels doesn't name packages, and rule 9 says that a shipment's pieces never change. So for now the correction is accepted, and the package keeps the label that the customer was given.
+None.
 
 ## Rules that must always hold
 1. A cut's parts, remnants and scrap weigh exactly what its parent did, so no steel appears or vanishes.
