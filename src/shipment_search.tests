@@ -71,3 +71,30 @@ test "a search finds each shipment once while others ship, void and withdraw" wi
     expect lists[0] == existing or lists[0] == existing + lists[1]
   })
 }
+
+test "a stray space doesn't hide a customer or an order" with scenarios {
+  with_shop(shop => {
+    id = shop.ship([shop.certified_plate("H1", "1")], "Brill ", " PO-2").text_at("id")
+    for query in [
+      "customer=Brill", "customer=%09Brill%C2%A0", "order=PO-2", "heat=H1&customer=Brill",
+    ] {
+      expect shop.find_shipments(query) == [id]
+    }
+
+    found = shop.clerk.get("/shipments?customer=Brill")
+    expect found.text_at("shipments.0.customer") == "Brill "
+    expect found.text_at("shipments.0.order") == " PO-2"
+  })
+}
+
+test "white space around a filter doesn't count toward its 200 bytes" with scenarios {
+  with_shop(shop => {
+    longest = "x".repeat(200)
+    id = shop.ship([shop.certified_plate("H1", "1")], longest, longest).text_at("id")
+    for name in ["customer", "order"] {
+      expect shop.clerk.get("/shipments?{name}=%20{longest}%C2%A0").text_at("shipments.0.id") == id
+      expect shop.clerk.get("/shipments?{name}={longest}x").status() == 400
+      expect shop.clerk.get("/shipments?{name}=%20%E2%80%8B").status() == 400
+    }
+  })
+}

@@ -1,0 +1,2 @@
+
+4157906158 7023 11 2 4584
