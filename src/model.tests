@@ -8,7 +8,12 @@ import ./shop { Shop, hire, ids_in, is_error, is_refused, label_json, shipment_j
 // With so few values, steps often meet the same piece or heat.
 type Heat = h1 | h2
 type Kind = part | remnant | scrap
-type Customer = acme | brill
+
+table Customer | sent: Str | before_order: Str {
+  acme         | "acme"    | ""
+  brill        | "brill"   | ""
+  spaced_brill | "brill "  | "\t"
+}
 
 table Mark | label: Str {
   blank    | ""
@@ -510,8 +515,8 @@ fn Model.ship(edit self, turn: Turn, choices: [Item], picks: [Pick], customer: C
   var items = List<Item>()
   for n in picks { items.push_unique(pick(choices, n) else return) }
   ids = items.map(item => item.piece.id)
-  order = "PO-{items.size}"
-  body = shipment_json(ids, customer.name, order)
+  order = "{customer.before_order}PO-{items.size}"
+  body = shipment_json(ids, customer.sent, order)
   for item in items {
     code = item.refusal_to_ship() else continue
     expect is_refused(turn.client.post("/shipments", body), 409, code, item.piece.id)
@@ -519,7 +524,7 @@ fn Model.ship(edit self, turn: Turn, choices: [Item], picks: [Pick], customer: C
   }
 
   (reply, shipped) = turn.post("/shipments", body, none, "shipped") else return
-  shipment = Shipment { id: reply.text_at("id"), customer: customer.name, order, shipped, items }
+  shipment = Shipment { id: reply.text_at("id"), customer: customer.sent, order, shipped, items }
   @shipments.push(shipment)
   @change(
     piece => ids.has(piece.id),
@@ -600,8 +605,8 @@ fn Model.passes(self, shipment: Shipment, filter: Str) -> Bool {
       value.upper_ascii() == item.piece.heat
         or value.upper_ascii() == @item(item.piece.id).piece.heat
     })
-    "customer" => shipment.customer == value
-    "order" => shipment.order == value
+    "customer" => shipment.customer.trim() == value
+    "order" => shipment.order.trim() == value
     else => "{@package(shipment).outdated}" == value
   }
 }
@@ -756,7 +761,7 @@ test "the server agrees with the model on a day of recalls and returns" with sce
     :void_shipment(1),
     :void_shipment(1),
     :cut(0, shares),
-    :ship(0, [5], :brill),
+    :ship(0, [5], :spaced_brill),
     :withdraw(2),
     :ship(0, [], :acme),
   ]))

@@ -1,6 +1,6 @@
 import tasks
 import server/scenarios { anonymous }
-import ./shop { ids_in, with_shop }
+import ./shop { Typed, ids_in, with_shop }
 
 test "a search by heat goes by the heat that was shipped and the present one, and no other"
     with scenarios {
@@ -95,6 +95,32 @@ test "white space around a filter doesn't count toward its 200 bytes" with scena
       expect shop.clerk.get("/shipments?{name}=%20{longest}%C2%A0").text_at("shipments.0.id") == id
       expect shop.clerk.get("/shipments?{name}={longest}x").status() == 400
       expect shop.clerk.get("/shipments?{name}=%20%E2%80%8B").status() == 400
+    }
+  })
+}
+
+data Address { customer: Typed, order: Typed }
+type Addresses = List<Address> where 2 <= it.size <= 6
+
+test "a search finds the same customers and orders however they were typed" (sent: Addresses)
+    with scenarios {
+  set_time_limit(2m)
+  with_shop(shop => {
+    shipments = sent.map(to => {
+      plate = shop.certified_plate("H1", "1")
+      (shop.ship([plate], to.customer.sent(), to.order.sent()).text_at("id"), to)
+    })
+
+    for wanted in sent {
+      customer = "customer={wanted.customer.sent().percent_encode()}"
+      order = "order={wanted.order.sent().percent_encode()}"
+      to_customer =
+        shipments.filter(it => it.1.customer.word == wanted.customer.word).map(it => it.0)
+      on_order = shipments.filter(it => it.1.order.word == wanted.order.word).map(it => it.0)
+      expect shop.find_shipments("{customer}&limit=2") == to_customer
+      expect shop.find_shipments("{customer}&heat=H1") == to_customer
+      expect shop.find_shipments("{order}&limit=2") == on_order
+      expect shop.find_shipments("{customer}&{order}") == to_customer.filter(id => on_order.has(id))
     }
   })
 }

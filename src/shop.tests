@@ -157,3 +157,27 @@ pub fn Shop.find_shipments(self, query: Str) -> List<Text> {
     after = page.text_at("next")
   }
 }
+
+// Every character that counts as blank. The last five have no width, and aren't Unicode's spaces.
+pub const white_space =
+  "\t\n\u{b}\u{c}\r \u{85}\u{a0}\u{1680}\u{2000}\u{2001}\u{2002}\u{2003}\u{2004}"
+    + "\u{2005}\u{2006}\u{2007}\u{2008}\u{2009}\u{200a}\u{2028}\u{2029}\u{202f}\u{205f}\u{3000}"
+    + "\u{200b}\u{200c}\u{200d}\u{2060}\u{feff}"
+
+pub type Space = Int where 0 <= it < 30  // a place in `white_space`
+pub type Spaces = List<Space> where it.size <= 2
+
+// These look alike, and are all different.
+pub table Word | letters: Str {
+  plain        | "Ab é"
+  lower        | "ab é"
+  wide         | "Ab  é"
+  soft_hyphen  | "Ab é\u{ad}"
+}
+
+// A word with stray white space around it. Two of these match just when their words do.
+pub data Typed { before: Spaces, word: Word, after: Spaces }
+
+fn text_of(spaces: Spaces) -> Text { spaces.map(i => "{white_space.char_list()[i]}").join("") }
+
+pub fn Typed.sent(self) -> Text { "{text_of(@before)}{@word.letters}{text_of(@after)}" }
