@@ -15,6 +15,7 @@ None.
 9. Nothing ships without a certificate in force, and the pieces, heats and certificates that a shipment went with never change. That includes the pieces' labels.
 10. A search of shipments by heat finds every one that has steel of that heat, or was sent as having it, and no other.
 11. Correcting a label changes no piece's id, kind, weight, heat or status.
+12. A search by customer or order finds every shipment that matches, and no other.
 
 ## Other rules
 - A certificate belongs to one plate and not to a whole heat, since two mills can use the same heat number. It has to be attached to each plate that it covers.
@@ -38,6 +39,7 @@ None.
 - A shipment is outdated just when it isn't void and a certificate that went with it has since been withdrawn. A certificate that's attached later doesn't make it so, and nor does a corrected label.
 - Voiding a shipment makes its pieces uncut again, and keeps its package. To correct a package, void it and ship again.
 - A search of shipments by heat goes by the heat that each plate was shipped under and the one that it has now, and not by any that it had before or in between. Void shipments are found too.
+- A search by customer or order ignores white space at either end, in the filter and in the shipment, and that doesn't count toward a filter's 200 bytes. White space is whatever counts as blank: Unicode's spaces, tabs and line breaks, U+200B to U+200D, U+2060 and U+FEFF. Case and inner spaces matter, and replies show the text as it was sent.
 - A filter of shipments that's blank, or that no shipment could match, such as a heat with a space, gets 400. Any shipment's id serves as `after`, and an empty one asks for the first page. A shipment that comes to match while a client is paging is missing if it was already passed.
 - An admin has no job until one is given, and may give themselves any.
 - An admin sets and resets passwords, so can act as someone else. The records don't show resets or changes of jobs.

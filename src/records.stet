@@ -1,5 +1,6 @@
 // The rows that record where the steel came from and where it went.
 import json { Json }
+import unicode
 
 // Kilograms, exact to the gram.
 pub type Kg = Decimal(3)
@@ -7,6 +8,10 @@ pub type Weight = Kg where 0 < it <= 1_000_000, "must be 0.001 to 1000000 kg"
 
 pub type Label = Text where it.size <= 200
 pub type Line = Text where not it.is_blank() and it.size <= 200, "must have 1 to 200 bytes of text"
+
+// A customer, an order, or a certificate's number or issuer, as it's compared. `unicode.trim` would
+// leave the characters of no width, which count as blank too.
+pub fn trimmed(typed: Str) -> Str { unicode.trim_where(typed, char => "{char}".is_blank()) }
 
 // A heat number as someone typed it. A space or a letter from another alphabet is refused, since it
 // would hide a plate from a search for what looks like the same number.

@@ -7,7 +7,7 @@ import server/http { Request, SignedIn }
 import server/store
 import server/verbs { Verbs }
 import ./packages { Summary }
-import ./records { Heat, Line, Shipment, TypedHeat, heat_of }
+import ./records { Heat, Line, Shipment, TypedHeat, heat_of, trimmed }
 import ./search { Paging, is_past }
 import ./state { database, ShipmentIndexes, State }
 
@@ -16,7 +16,16 @@ pub fn add_routes(edit router: http.Router<Text>) { router.read("GET /shipments"
 // A query's Bool would take other spellings too, such as 1.
 type TrueOrFalse = Text where it is "true" | "false", "must be true or false"
 
-data Filters { heat: TypedHeat?, customer: Line?, order: Line?, outdated: TrueOrFalse? }
+// A filter is trimmed as it's read, so the white space around it doesn't count toward the limit.
+type Trimmed { line: Line }
+
+Trimmed is Shown, FromText {
+  misfit = "must have 1 to 200 bytes of text"
+  fn text(self) -> Text { @line }
+  fn read(text: Str) -> Trimmed? { Trimmed { line: try Line.of(trimmed(text)) } }
+}
+
+data Filters { heat: TypedHeat?, customer: Trimmed?, order: Trimmed?, outdated: TrueOrFalse? }
 
 // An empty filter is refused, or a recall with a blank heat would list every customer.
 Filters is http.Query { null_is_none = false }
@@ -93,8 +102,11 @@ fn summary_if_matching(state: State, id: Str, filters: Filters) -> Summary? {
 fn matches(state: State, shipment: Shipment, filters: Filters) -> Bool {
   claim result == is_wanted(state, shipment, filters)
 
-  if filters.customer is some(customer) and shipment.customer != customer { return false }
-  if filters.order is some(order) and shipment.order != order { return false }
+  if filters.customer is some(customer) and trimmed(shipment.customer) != customer.line {
+    return false
+  }
+
+  if filters.order is some(order) and trimmed(shipment.order) != order.line { return false }
   if filters.heat is some(heat) and not has_heat(state, shipment, heat_of(heat)) { return false }
   filters.outdated is none or (filters.outdated == "true") == packages.is_outdated(state, shipment)
 }
@@ -112,12 +124,10 @@ fn candidates(state: State, filters: Filters, after: Text?) -> List<Text> {
     if is_due(id, state, filters, after) { result.has(id) }
   }
 
-  if filters.order is some(order) { return ids_with(state, it => it.order, order, after) }
+  if filters.order is some(order) { return ids_on_order(state, order.line, after) }
 
   if filters.heat is some(heat) { return in_order(ids_of_heat(state, heat_of(heat), after)) }
-  if filters.customer is some(customer) {
-    return ids_with(state, it => it.customer, customer, after)
-  }
+  if filters.customer is some(customer) { return ids_sent_to(state, customer.line, after) }
 
   if filters.outdated == "true" { return in_order(ids_with_withdrawals(state, after)) }
 
@@ -127,6 +137,34 @@ fn candidates(state: State, filters: Filters, after: Text?) -> List<Text> {
   }
 
   walk.keys()
+}
+
+fn ids_on_order(state: State, order: Text, after: Text?) -> List<Text> {
+  claim rises(result)
+  claim every id in result { is_past(id, after) }
+  claim every id: Text {
+    if state.shipments.row(id) is some(shipment)
+        and is_past(id, after)
+        and trimmed(shipment.order) == order {
+      result.has(id)
+    }
+  }
+
+  ids_with(state, it => it.order, order, after)
+}
+
+fn ids_sent_to(state: State, customer: Text, after: Text?) -> List<Text> {
+  claim rises(result)
+  claim every id in result { is_past(id, after) }
+  claim every id: Text {
+    if state.shipments.row(id) is some(shipment)
+        and is_past(id, after)
+        and trimmed(shipment.customer) == customer {
+      result.has(id)
+    }
+  }
+
+  ids_with(state, it => it.customer, customer, after)
 }
 
 fn ids_of_heat(state: State, heat: Heat, after: Text?) -> List<Text> {

@@ -14,8 +14,8 @@ spec fn is_of_heat(state: State, shipment: Shipment, heat: Text) -> Bool {
 
 spec fn is_wanted(state: State, shipment: Shipment, filters: Filters) -> Bool {
   (if filters.heat is some(heat) { is_of_heat(state, shipment, heat.upper_ascii()) })
-    and (if filters.customer is some(customer) { shipment.customer == customer })
-    and (if filters.order is some(order) { shipment.order == order })
+    and (if filters.customer is some(customer) { trimmed(shipment.customer) == customer.line })
+    and (if filters.order is some(order) { trimmed(shipment.order) == order.line })
     and if filters.outdated is some(flag) {
       packages.needs_a_call(state, shipment) == (flag == "true")
     }

@@ -3,7 +3,9 @@
 import error
 import server/saved_state { Tx }
 import server/store
-import ./records { Certificate, Correction, Cut, FormerLabel, Label, Piece, Plate, Shipment, Stamp }
+import ./records {
+  Certificate, Correction, Cut, FormerLabel, Label, Piece, Plate, Shipment, Stamp, trimmed,
+}
 
 // The sign-in library's lowest role for someone who manages accounts. It allows no work on steel.
 pub const admin_role = 1
@@ -53,16 +55,16 @@ pub data ShipmentIndexes {
 pub ShipmentIndexes is store.Indexes<Text, Shipment> {
   fn add_keys(edit self, _id: Text, shipment: Shipment) {
     claim every key: Text {
-      @customer.has(key) == ((old @customer).has(key) or key == shipment.customer)
-        and @order.has(key) == ((old @order).has(key) or key == shipment.order)
+      @customer.has(key) == ((old @customer).has(key) or key == trimmed(shipment.customer))
+        and @order.has(key) == ((old @order).has(key) or key == trimmed(shipment.order))
         and @plate_id.has(key)
           == ((old @plate_id).has(key) or shipment.plates.any(plate => plate.plate_id == key))
         and @heat.has(key)
           == ((old @heat).has(key) or shipment.plates.any(plate => plate.heat == key))
     }
 
-    @customer.add(shipment.customer)
-    @order.add(shipment.order)
+    @customer.add(trimmed(shipment.customer))
+    @order.add(trimmed(shipment.order))
     for plate in shipment.plates {
       @plate_id.add(plate.plate_id)
       @heat.add(plate.heat)
