@@ -93,3 +93,14 @@ test "a long certificate in Russian is accepted from a client that escapes its l
     expect attached.status() == 201 and attached.text_at("results.99.value") == "Ж".repeat(60)
   })
 }
+
+test "a withdrawal names the copies that are still in force, and withdraws none of them"
+    with scenarios {
+  with_shop(shop => {
+    copies = List.filled_by(3, _ => shop.plate_with("H1", "MC-1", "North"))
+    expect shop.withdraw_for_copies(copies[1]) == [copies[0], copies[2]]
+    expect shop.ship([copies[2].plate_id]).status() == 201
+    expect shop.withdraw_for_copies(copies[0]) == [copies[2]]
+    expect shop.withdraw_for_copies(copies[2]).is_empty()
+  })
+}

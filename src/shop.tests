@@ -70,18 +70,33 @@ pub fn is_refused(reply: Reply, status: Int, code: Str, piece_id: Str) -> Bool {
   is_error(reply, status, code) and reply.text_at("message").contains(piece_id)
 }
 
-pub fn certificate_json(heat: Str, number: Str) -> Text {
-  results: List<records.TestResult> = [records.TestResult { name: "yield", value: "372 MPa" }]
+pub fn certificate_json(
+  heat: Str,
+  number: Str,
+  issuer: Str = "North Mill",
+  strength: Str = "372 MPa",
+) -> Text {
+  results: List<records.TestResult> = [records.TestResult { name: "yield", value: strength }]
   json.object()
     .put("heat", heat)
     .put("number", number)
-    .put("issuer", "North Mill")
+    .put("issuer", issuer)
     .put("results", results)
     .finish()
 }
 
 pub fn Shop.certify(self, plate_id: Str, heat: Str, number: Str) -> Reply {
   @inspector.post("/plates/{plate_id}/certificates", certificate_json(heat, number))
+}
+
+pub data Attached is json.Json { plate_id: Text, certificate_id: Text }
+
+// Registers a plate of 10 kg that comes with a certificate.
+pub fn Shop.plate_with(self, heat: Str, number: Str, issuer: Str) -> Attached {
+  certificate = certificate_json(heat, number, issuer)
+  plate =
+    @clerk.post("/plates", "\{\"heat\":\"{heat}\",\"weight_kg\":10,\"certificate\":{certificate}}")
+  Attached { plate_id: plate.text_at("id"), certificate_id: plate.text_at("certificates.0.id") }
 }
 
 // The ids of the pieces in a cut or a page.
@@ -106,6 +121,13 @@ pub fn Shop.void_cut(self, id: Str) -> Reply { @inspector.post("/cuts/{id}/void"
 
 pub fn Shop.withdraw(self, plate_id: Str, id: Str) -> Reply {
   @inspector.post("/plates/{plate_id}/certificates/{id}/withdraw", why)
+}
+
+// Withdraws a certificate, and returns the copies that the reply names.
+pub fn Shop.withdraw_for_copies(self, attached: Attached) -> List<Attached> {
+  reply = @withdraw(attached.plate_id, attached.certificate_id)
+  expect reply.status() == 200
+  json.decode_strict<List<Attached>>(reply.json_at("copies_in_force"))
 }
 
 pub fn Shop.void_plate(self, id: Str) -> Reply { @inspector.post("/plates/{id}/void", why) }
