@@ -1,6 +1,7 @@
 // Runs generated days of work against the server and against a plain model of the shop. The model
 // copies a heat and certificates onto every piece, where the server looks them up on the plate. It
 // has its own types for the replies, so that it shares no mistake with the server.
+import format
 import json { Json }
 import server/scenarios { Reply, TestClient, checkpoint, kill, start, wait }
 import ./shop { Shop, hire, ids_in, is_error, is_refused, label_json, shipment_json, with_shop }
@@ -22,6 +23,17 @@ table Mark | label: Str {
   spaced   | "BP-1 "
 }
 
+// How a certificate's number or issuer is entered a second time.
+type Retyping = same | spaced | upper
+
+fn Retyping.of(self, text: Str) -> Text {
+  match self {
+    :same => text
+    :spaced => "\t{text.trim()} "
+    :upper => text.upper_ascii()
+  }
+}
+
 type Pick = Int where 0 <= it <= 11
 type Grams = Int where 1 <= it <= 1_000_000_000
 type Slip = Int where -1 <= it <= 1  // in grams
@@ -38,6 +50,7 @@ type Step =
   | cut(parent: Pick, shares: Shares)
   | try_cut(parent: Pick, shares: Shares, rest: Kind, slip: Slip)
   | certify(plate: Pick, heat: Heat)
+  | certify_again(plate: Pick, certificate: Pick, number: Retyping, issuer: Retyping)
   | withdraw(certificate: Pick)
   | void_cut(cut: Pick)
   | void_plate(plate: Pick)
@@ -86,6 +99,13 @@ data Certificate is Json {
   results: List<TestResult>,
   attached: Stamp,
   withdrawn: Correction?,
+}
+
+data CopyInForce is Json { plate_id: Text, certificate_id: Text }
+
+data Withdrawal is Json {
+  certificate: format.Flat<Certificate>,
+  copies_in_force: List<CopyInForce>,
 }
 
 data FormerHeat is Json { heat: Text, corrected: Correction }
@@ -189,6 +209,11 @@ fn Model.pieces(self) -> List<Piece> { @items.map(item => item.piece) }
 
 fn Model.plates(self) -> List<Item> { @items.filter(item => item.piece.kind == "plate") }
 fn Model.plate(self, n: Pick) -> Item { pick(@plates(), n) else panic("a day begins with a plate") }
+
+// With their plates' ids, oldest plate first.
+fn Model.certificates(self) -> List<(Text, Certificate)> {
+  @plates().flat_map(plate => plate.certificates.map(it => (plate.piece.id, it)))
+}
 
 fn Model.change(edit self, applies: fn(Piece) -> Bool, make_edit: fn(edit Item)) {
   for edit item in @items {
@@ -377,16 +402,15 @@ fn Model.void_cut(edit self, turn: Turn, cut: Cut) {
   expect json.decode_strict<Cut>(reply.body) == @with_pieces(voided)
 }
 
-fn Model.certify(edit self, turn: Turn, plate: Piece, heat: Heat) {
+fn Model.certify(edit self, turn: Turn, plate: Piece, paper: Paper) {
   refusal: Text? = if plate.status == "voided" {
     "voided"
-  } else if heat.name.upper_ascii() != plate.heat {
+  } else if paper.heat.upper_ascii() != plate.heat {
     "wrong_heat"
   } else {
     none
   }
 
-  paper = turn.paper(heat)
   path = "/plates/{plate.id}/certificates"
   (reply, stamp) = turn.post(path, json.encode(paper), refusal, "attached") else return
   certificate = paper.attached_as(reply.text_at("id"), stamp)
@@ -407,7 +431,17 @@ fn Model.withdraw(edit self, turn: Turn, plate_id: Str, certificate: Certificate
     },
   )
 
-  expect json.decode_strict<Certificate>(reply.body) == withdrawn
+  copies_in_force = @certificates()
+    .filter(
+      ((id, other)) => @item(id).voided is none
+        and other.withdrawn is none
+        and other.heat == certificate.heat
+        and other.number.trim() == certificate.number.trim()
+        and other.issuer.trim() == certificate.issuer.trim()
+    )
+    .map(((id, other)) => CopyInForce { plate_id: id, certificate_id: other.id })
+  shown = json.decode_strict<Withdrawal>(reply.body)
+  expect shown.certificate.value == withdrawn and shown.copies_in_force == copies_in_force
 }
 
 fn Model.void_plate(edit self, turn: Turn, plate: Piece) {
@@ -560,10 +594,19 @@ fn Model.run(edit self, turn: Turn, step: Step) {
       @cut(turn, parent, shares, :remnant, 0)
     }
     :try_cut(n, shares, rest, slip) => @cut(turn, pick(@items, n) else return, shares, rest, slip)
-    :certify(n, heat) => @certify(turn, @plate(n).piece, heat)
+    :certify(n, heat) => @certify(turn, @plate(n).piece, turn.paper(heat))
+    :certify_again(n, m, number, issuer) => {
+      (_, earlier) = pick(@certificates(), m) else return
+      plate = @plate(n).piece
+      @certify(turn, plate, Paper {
+        heat: plate.heat,
+        number: number.of(earlier.number),
+        issuer: issuer.of(earlier.issuer),
+        results: [TestResult { name: "yield", value: turn.note }],
+      })
+    }
     :withdraw(n) => {
-      attached = @plates().flat_map(plate => plate.certificates.map(it => (plate.piece.id, it)))
-      (plate_id, certificate) = pick(attached, n) else return
+      (plate_id, certificate) = pick(@certificates(), n) else return
       @withdraw(turn, plate_id, certificate)
     }
     :void_cut(n) => @void_cut(turn, pick(@cuts, n) else return)
@@ -708,6 +751,27 @@ test "the server agrees with the model once pieces have been shipped" (steps: Da
     :ship(1, [4], :brill),
   ]
   with_shop(shop => run_day(shop, opening + steps))
+}
+
+// The same goes for copies. This day begins with one paper twice on a plate, and once each on a
+// second plate, a void one and one of another heat. Two more certificates only look like it.
+test "the server agrees with the model once a certificate has copies" (steps: Day) with scenarios {
+  set_time_limit(5m)
+  opening: List<Step> = [
+    :register(:h1, 500, :h1),
+    :register(:h1, 500, none),
+    :certify_again(0, 0, :spaced, :same),
+    :certify_again(1, 1, :same, :spaced),
+    :register(:h1, 500, none),
+    :certify_again(0, 0, :same, :same),
+    :void_plate(0),
+    :register(:h2, 500, none),
+    :certify_again(0, 0, :same, :same),
+    :certify_again(2, 0, :upper, :same),
+    :certify_again(2, 0, :same, :upper),
+  ]
+  closing = List.filled_by(7, n => Step.withdraw(n))
+  with_shop(shop => run_day(shop, opening + steps + closing))
 }
 
 // A generated day seldom has all of these, and a quick run tries only a few days.
