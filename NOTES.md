@@ -16,9 +16,11 @@ None.
 10. A search of shipments by heat finds every one that has steel of that heat, or was sent as having it, and no other.
 11. Correcting a label changes no piece's id, kind, weight, heat or status.
 12. A search by customer or order finds every shipment that matches, and no other.
+13. A withdrawal names every copy that's still in force, up to 200, and nothing else.
 
 ## Other rules
 - A certificate belongs to one plate and not to a whole heat, since two mills can use the same heat number. It has to be attached to each plate that it covers.
+- A withdrawal withdraws just one certificate. A copy of it is a certificate in force with the same heat, number and issuer, on any plate that isn't void, including its own. Numbers and issuers are compared as a search compares customers, and results are ignored. Copies are listed oldest plate first, and oldest first within a plate.
 - A plate can be registered and cut before it has a certificate. A clerk may enter the one that came with it, or leave that to an inspector.
 - Parts and scrap can't be cut again.
 - Everyone who is signed in may read, trace and search.

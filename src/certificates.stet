@@ -1,12 +1,16 @@
 // Mill certificates. They're stored once, under the plate, and its descendants read them from
 // there.
 import error
+import format
 import json { Json }
 import server/http { Created, Reply, Request, Response, SignedIn }
 import server/saved_state { Tx }
 import server/verbs { Verbs }
 import ./access { Why }
-import ./records { Certificate, Line, Stamp, TestResult, TestResults, TypedHeat, heat_of }
+import ./copies { CopyReply }
+import ./records {
+  Certificate, Correction, Line, Stamp, TestResult, TestResults, TypedHeat, heat_of,
+}
 import ./replies { CorrectionReply, StampReply }
 import ./state { database, State }
 
@@ -106,15 +110,36 @@ fn withdraw(
 ) -> Response {
   database.write(request, caller, (state, tx) => {
     withdrawn = access.correction(state, tx, why.reason)
-    var certificate = error.found(state.certificates.get((id, certificate_id)))
-    if certificate.withdrawn is not none {
-      fail error.conflict("this certificate is already withdrawn", code: "withdrawn")
-    }
-
-    certificate.withdrawn = withdrawn
-    state.certificates.put((id, certificate_id), certificate)
-    http.json_of(200, reply(certificate_id, certificate))
+    http.json_of(200, withdraw_one(edit state, id, certificate_id, withdrawn))
   })
+}
+
+data Withdrawal is Json {
+  certificate: format.Flat<CertificateReply>,
+  copies_in_force: List<CopyReply>,
+}
+
+// Its copies are named and left in force, since the paper may only have been on the wrong plate.
+fn withdraw_one(edit state: State, plate_id: Str, id: Str, withdrawn: Correction) -> Withdrawal {
+  claim succeeds == (old state).is_in_force(plate_id, id)
+  claim state.certificates.differs_only_at(old state.certificates, (plate_id, id))
+  claim if succeeds {
+    state.certificates.row((plate_id, id)) is some(stored)
+      and stored.withdrawn == withdrawn
+      and copies.are_first_copies(result.copies_in_force, stored, state)
+  }
+
+  var certificate = error.found(state.certificates.get((plate_id, id)))
+  if certificate.withdrawn is not none {
+    fail error.conflict("this certificate is already withdrawn", code: "withdrawn")
+  }
+
+  certificate.withdrawn = withdrawn
+  state.certificates.put((plate_id, id), certificate)
+  Withdrawal {
+    certificate: format.Flat(reply(id, certificate)),
+    copies_in_force: copies.in_force(state, certificate),
+  }
 }
 
 pub data CertificateReply is Json {

@@ -1,3 +1,4 @@
+import tasks
 import server/scenarios { stored_rows }
 import ./shop { certificate_json, is_error, why, with_shop }
 
@@ -97,10 +98,43 @@ test "a long certificate in Russian is accepted from a client that escapes its l
 test "a withdrawal names the copies that are still in force, and withdraws none of them"
     with scenarios {
   with_shop(shop => {
-    copies = List.filled_by(3, _ => shop.plate_with("H1", "MC-1", "North"))
-    expect shop.withdraw_for_copies(copies[1]) == [copies[0], copies[2]]
-    expect shop.ship([copies[2].plate_id]).status() == 201
-    expect shop.withdraw_for_copies(copies[0]) == [copies[2]]
-    expect shop.withdraw_for_copies(copies[2]).is_empty()
+    attached = List.filled_by(3, _ => shop.plate_with("H1", "MC-1", "North"))
+    expect shop.withdraw_for_copies(attached[1]) == [attached[0], attached[2]]
+    expect shop.ship([attached[2].plate_id]).status() == 201
+    expect shop.withdraw_for_copies(attached[0]) == [attached[2]]
+    expect shop.withdraw_for_copies(attached[2]).is_empty()
+  })
+}
+
+test "a copy is found through any white space, and from a void plate" with scenarios {
+  with_shop(shop => {
+    original = shop.plate_with("h1", "\u{feff}MC-1", "North\u{a0}")
+    spaced = shop.plate_with("H1", "MC-1\u{200b}", "\tNorth")
+    _ = shop.plate_with("H1", "MC- 1", "North")
+    _ = shop.plate_with("H1", "MC-1N", "orth")
+    expect shop.void_plate(original.plate_id).status() == 200
+    expect shop.withdraw_for_copies(original) == [spaced]
+  })
+}
+
+test "a withdrawal names only the first 200 copies" with scenarios {
+  set_time_limit(2m)
+  with_shop(shop => {
+    attached = List.filled_by(202, _ => shop.plate_with("H3", "MC-9", "North"))
+    expect shop.withdraw_for_copies(attached[0]) == attached[1..201]
+    expect shop.withdraw_for_copies(attached[1]) == attached[2..]
+  })
+}
+
+test "when copies are withdrawn together, each reply names those that were still left"
+    with scenarios {
+  with_shop(shop => {
+    attached = List.filled_by(3, _ => shop.plate_with("H1", "MC-1", "North"))
+    lists = simulate(only: [], () => tasks.map_index(3, i => shop.withdraw_for_copies(attached[i])))
+
+    expect lists.map(list => list.size).sorted() == [0, 1, 2]
+    for list in lists {
+      for i, other in attached { expect list.has(other) == (lists[i].size < list.size) }
+    }
   })
 }

@@ -1,7 +1,7 @@
 // Opens records that the program of commit e279c07 saved. They have two plates of heat H1, with the
 // certificate "MC-1" from "North" and from "North ". The first went to "Brill " on " PO-2".
 import server/scenarios { TestClient }
-import ./shop { signed_in }
+import ./shop { hire, ids_in, signed_in, why }
 import ./main
 
 const saved = embed "old_records/"
@@ -24,5 +24,16 @@ test "a shipment that was stored with stray spaces is found, and reads as before
       expect found.int_at("shipments.size") == 1
       expect admin.get("/shipments/{found.text_at("shipments.0.id")}").body == package
     }
+  })
+}
+
+test "a withdrawal finds a copy that was stored with a stray space" with scenarios {
+  with_old_records(admin => {
+    inspector = hire(admin, "ines", ["inspector"])
+    [first, second] = ids_in(admin.get("/pieces?heat=H1")) else panic("two")
+    id = admin.get("/plates/{first}").text_at("certificates.0.id")
+    reply = inspector.post("/plates/{first}/certificates/{id}/withdraw", why)
+    expect reply.int_at("copies_in_force.size") == 1
+    expect reply.text_at("copies_in_force.0.plate_id") == second
   })
 }

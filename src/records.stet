@@ -97,6 +97,9 @@ pub data Certificate {
   withdrawn: Correction? = none,
 }
 
+// What the copies of one certificate share: its heat, number and issuer.
+pub fn Certificate.paper(self) -> (Text, Text, Text) { (@heat, trimmed(@number), trimmed(@issuer)) }
+
 // What a customer was told of one plate. A certificate is never rewritten, so its id is enough.
 pub data ShippedPlate { plate_id: Text, heat: Heat, certificate_ids: List<Text> }
 

@@ -32,12 +32,21 @@ pub PieceIndexes is store.Indexes<Text, Piece> {
 
 pub type Pieces = store.Table<Text, Piece, store.InMemory, PieceIndexes>
 
-// Both are by plate. A certificate may be large, and this finds them without reading any.
-pub data CertificateIndexes { in_force: store.Index<Text>, withdrawn: store.Index<Text> }
+// A certificate may be large, and these find them without reading any.
+pub data CertificateIndexes {
+  in_force: store.Index<Text>,   // by plate
+  withdrawn: store.Index<Text>,  // by plate
+  paper_in_force: store.Index<(Text, Text, Text)>,
+}
 
 pub CertificateIndexes is store.Indexes<(Text, Text), Certificate> {
   fn add_keys(edit self, id: (Text, Text), certificate: Certificate) {
-    if certificate.withdrawn is none { @in_force.add(id.0) } else { @withdrawn.add(id.0) }
+    if certificate.withdrawn is none {
+      @in_force.add(id.0)
+      @paper_in_force.add(certificate.paper())
+    } else {
+      @withdrawn.add(id.0)
+    }
   }
 }
 
