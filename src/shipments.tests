@@ -1,6 +1,6 @@
 import tasks
 import server/scenarios { anonymous, stored_rows }
-import ./shop { ids_in, is_error, is_refused, shipment_json, why, with_shop }
+import ./shop { Attached, ids_in, is_error, is_refused, shipment_json, why, with_shop }
 
 test "a refusal names the first piece at fault, and gives the first reason that applies"
     with scenarios {
@@ -100,6 +100,19 @@ test "voiding a shipment frees its pieces, and keeps its package" with scenarios
     expect shop.void_cut(cut.text_at("id")).status() == 200
     expect shop.void_plate(plate).status() == 200
     expect shop.clerk.get("/shipments/{id}").body == voided.body
+  })
+}
+
+test "a shipment that couldn't be sent again isn't voided, so its steel stays the customer's"
+    with scenarios {
+  with_shop(shop => {
+    Attached { plate_id, certificate_id } = shop.plate_with("H1", "MC-1", "North")
+    id = shop.ship([shop.certified_plate("H2", "1"), plate_id]).text_at("id")
+    _ = shop.withdraw(plate_id, certificate_id)
+
+    expect is_error(shop.void_shipment(id), 409, "no_certificate")
+    expect shop.find_shipments("outdated=true") == [id]
+    expect is_error(shop.cut(plate_id, "part 10"), 409, "already_shipped")
   })
 }
 
