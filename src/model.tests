@@ -58,7 +58,7 @@ type Step =
   | correct_label(piece: Pick, mark: Mark)
   | ship(first: Pick, more: Picks, customer: Customer)
   | try_ship(first: Pick, more: Picks, customer: Customer)
-  | void_shipment(shipment: Pick)
+  | void_shipment(shipment: Pick, back_in_stock: Bool?)
 
 type Kg = Decimal(3)
 
@@ -570,10 +570,20 @@ fn Model.ship(edit self, turn: Turn, choices: [Item], picks: [Pick], customer: C
   expect json.decode_strict<Package>(reply.body) == @package(shipment)
 }
 
-fn Model.void_shipment(edit self, turn: Turn, shipment: Shipment) {
-  refusal: Text? = if shipment.voided is none { none } else { "voided" }
-  (reply, stamp) =
-    turn.post("/shipments/{shipment.id}/void", turn.why(), refusal, "voided") else return
+data WhyVoid is Json { reason: Text, back_in_stock: Bool? }
+
+fn Model.void_shipment(edit self, turn: Turn, shipment: Shipment, back_in_stock: Bool?) {
+  lacks_certificate = shipment.items.any(item => @item(item.piece.id).in_force().is_empty())
+  refusal: Text? = if shipment.voided is not none {
+    "voided"
+  } else if lacks_certificate and back_in_stock != true {
+    "no_certificate"
+  } else {
+    none
+  }
+
+  body = json.encode(WhyVoid { reason: turn.note, back_in_stock })
+  (reply, stamp) = turn.post("/shipments/{shipment.id}/void", body, refusal, "voided") else return
   voided = Shipment { ..shipment, voided: turn.correction(stamp) }
   @shipments = @shipments.map(other => if other.id == voided.id { voided } else { other })
   @change(
@@ -616,7 +626,8 @@ fn Model.run(edit self, turn: Turn, step: Step) {
     :ship(first, more, customer) =>
       @ship(turn, @items.filter(item => item.refusal_to_ship() is none), [first] + more, customer)
     :try_ship(first, more, customer) => @ship(turn, @items, [first] + more, customer)
-    :void_shipment(n) => @void_shipment(turn, pick(@shipments, n) else return)
+    :void_shipment(n, back_in_stock) =>
+      @void_shipment(turn, pick(@shipments, n) else return, back_in_stock)
   }
 }
 
@@ -822,12 +833,19 @@ test "the server agrees with the model on a day of recalls and returns" with sce
     :withdraw(0),
     :correct_heat(0, :h1),
     :certify(0, :h1),
-    :void_shipment(1),
-    :void_shipment(1),
+    :void_shipment(1, none),
+    :void_shipment(1, none),
     :cut(0, shares),
     :ship(0, [5], :spaced_brill),
     :withdraw(2),
     :ship(0, [], :acme),
+    :register(:h2, 9, :h2),
+    :ship(0, [], :acme),
+    :withdraw(0),
+    :void_shipment(0, none),
+    :void_shipment(0, false),
+    :void_shipment(0, true),
+    :void_shipment(0, none),
   ]))
 }
 
@@ -838,7 +856,7 @@ test "the server agrees with the model on a day of mistyped labels" with scenari
     :correct_label(0, :lower),
     :ship(0, [], :acme),
     :correct_label(0, :upper),
-    :void_shipment(0),
+    :void_shipment(0, none),
     :cut(0, shares),
     :correct_label(0, :blank),
     :correct_label(1, :upper),
@@ -847,7 +865,7 @@ test "the server agrees with the model on a day of mistyped labels" with scenari
     :ship(0, [1], :brill),
     :correct_label(0, :lower),
     :correct_label(2, :lower),
-    :void_shipment(0),
+    :void_shipment(0, none),
     :void_cut(0),
     :correct_label(0, :lower),
     :ship(0, [], :acme),

@@ -4,7 +4,7 @@ import json { Json }
 import server/http { Created, Reply, Request, Response, SignedIn }
 import server/saved_state { Tx }
 import server/verbs { Verbs }
-import ./access { Why }
+import ./access
 import ./packages { Package }
 import ./records { Correction, Label, Line, Piece, Shipment, ShippedPlate }
 import ./state { database, State }
@@ -168,16 +168,43 @@ fn add_shipment(edit state: State, edit tx: Tx, new: NewShipment) -> Text {
   id
 }
 
-fn void(caller: SignedIn<Text>, request: Request, id: Str, why: Why) -> Response {
+// `back_in_stock` is the inspector's word that the steel came back, or never left.
+data WhyVoid is Json { reason: Line, back_in_stock: Bool = false }
+
+fn void(caller: SignedIn<Text>, request: Request, id: Str, why: WhyVoid) -> Response {
+  claim before void_shipment(_, named, _, back_in_stock) {
+    named == id and back_in_stock == why.back_in_stock
+  }
+
   database.write(request, caller, (state, tx) => {
     voided = access.correction(state, tx, why.reason)
-    void_shipment(edit state, id, voided)
+    void_shipment(edit state, id, voided, why.back_in_stock)
     http.json_of(200, packages.package_of(state, id))
   })
 }
 
+spec fn is_certified(state: State, plate_id: Text) -> Bool {
+  any id: Text { state.is_in_force(plate_id, id) }
+}
+
 // Voids the shipment, and frees its pieces.
-fn void_shipment(edit state: State, id: Str, voided: Correction) {
+fn void_shipment(edit state: State, id: Str, voided: Correction, back_in_stock: Bool) {
+  claim succeeds
+    == ((old state).shipments.row(id) is some(was)
+      and was.voided is none
+      and (back_in_stock or every plate in was.plates { is_certified(old state, plate.plate_id) }))
+  claim if fails { identical(state, old state) }
+
+  // Steel that a customer still has is never freed without a certificate to ship it again with.
+  claim if not back_in_stock and (old state).shipments_list_their_plates() {
+    every piece_id: Text {
+      if (old state).pieces.row(piece_id) is some(was)
+          and not is_certified(old state, was.plate_id) {
+        state.pieces.row(piece_id) == was
+      }
+    }
+  }
+
   shipment = error.found(state.shipments.get(id))
   if shipment.voided is not none {
     fail error.conflict("this shipment is already void", code: "voided")
