@@ -17,6 +17,7 @@ None.
 11. Correcting a label changes no piece's id, kind, weight, heat or status.
 12. A search by customer or order finds every shipment that matches, and no other.
 13. A withdrawal names every copy that's still in force, up to 200, and nothing else.
+14. No shipment of steel that now lacks a certificate is voided unless the inspector says that it's back in stock.
 
 ## Other rules
 - A certificate belongs to one plate and not to a whole heat, since two mills can use the same heat number. It has to be attached to each plate that it covers.
@@ -39,7 +40,7 @@ None.
 - A refused shipment names its first piece at fault, in the order sent: 404 if it's unknown, or else the first that applies of `voided`, `already_cut`, `already_shipped`, `not_shippable` and `no_certificate`. `too_many_certificates` comes only once every piece has passed.
 - A shipped piece can't be cut, and neither its cut nor, if it's a whole plate, its plate can be voided. That's `already_shipped`, unless `has_later_cuts` applies too. Its weight counts in its plate's `shipped_kg` alone.
 - A shipment is outdated just when it isn't void and a certificate that went with it has since been withdrawn. A certificate that's attached later doesn't make it so, and nor does a corrected label.
-- Voiding a shipment makes its pieces uncut again, and keeps its package. To correct a package, void it and ship again.
+- Voiding a shipment makes its pieces uncut again, and keeps its package. It's refused with `no_certificate` if any of its plates now has none in force, unless `back_in_stock` is true. That refusal comes after all others, and names the first such plate. `back_in_stock` isn't recorded.
 - A search of shipments by heat goes by the heat that each plate was shipped under and the one that it has now, and not by any that it had before or in between. Void shipments are found too.
 - A search by customer or order ignores white space at either end, in the filter and in the shipment, and that doesn't count toward a filter's 200 bytes. White space is whatever counts as blank: Unicode's spaces, tabs and line breaks, U+200B to U+200D, U+2060 and U+FEFF. Case and inner spaces matter, and replies show the text as it was sent.
 - A filter of shipments that's blank, or that no shipment could match, such as a heat with a space, gets 400. Any shipment's id serves as `after`, and an empty one asks for the first page. A shipment that comes to match while a client is paging is missing if it was already passed.

@@ -64,7 +64,7 @@ test "a search finds each shipment once while others ship, void and withdraw" wi
     lists = simulate(only: [], () => tasks.map_index(4, i => match i {
       0 => shop.find_shipments("heat=H1&limit=1")
       1 => [shop.ship([other]).text_at("id")]
-      2 => [shop.void_shipment(existing[0]).text_at("id")]
+      2 => [shop.take_back(existing[0]).text_at("id")]
       else => [shop.withdraw(plate, certificate).text_at("id")]
     }))
 

@@ -37,11 +37,15 @@ fn ship(caller: SignedIn<Text>, request: Request, new: NewShipment) -> Response 
   })
 }
 
+spec fn is_certified(state: State, plate_id: Text) -> Bool {
+  any id: Text { state.is_in_force(plate_id, id) }
+}
+
 spec fn can_be_shipped(state: State, id: Text) -> Bool {
   state.pieces.row(id) is some(piece)
     and piece.status is :uncut
     and piece.kind is :plate | :part | :remnant
-    and any certificate_id: Text { state.is_in_force(piece.plate_id, certificate_id) }
+    and is_certified(state, piece.plate_id)
 }
 
 // Fails with the reason if this piece can't be shipped.
@@ -183,10 +187,6 @@ fn void(caller: SignedIn<Text>, request: Request, id: Str, why: WhyVoid) -> Resp
   })
 }
 
-spec fn is_certified(state: State, plate_id: Text) -> Bool {
-  any id: Text { state.is_in_force(plate_id, id) }
-}
-
 // Voids the shipment, and frees its pieces.
 fn void_shipment(edit state: State, id: Str, voided: Correction, back_in_stock: Bool) {
   claim succeeds
@@ -208,6 +208,20 @@ fn void_shipment(edit state: State, id: Str, voided: Correction, back_in_stock: 
   shipment = error.found(state.shipments.get(id))
   if shipment.voided is not none {
     fail error.conflict("this shipment is already void", code: "voided")
+  }
+
+  if not back_in_stock {
+    for done, plate in shipment.plates {
+      invariant every i in 0..done { is_certified(state, shipment.plates[i].plate_id) }
+
+      if state.certificates.count_by(it => it.in_force, plate.plate_id) == 0 {
+        refusal = error.conflict(
+          "this plate has no certificate in force, so attach one first, unless it's back in stock",
+          code: "no_certificate",
+        )
+        fail error.with_field(refusal, plate.plate_id)
+      }
+    }
   }
 
   for done, piece_id in shipment.piece_ids {

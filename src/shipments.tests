@@ -175,3 +175,23 @@ test "a piece that's shipped as its certificate is withdrawn goes with it, or no
     }
   })
 }
+
+test "a shipment that's voided as its certificate is withdrawn is freed, or stays outdated"
+    with scenarios {
+  with_shop(shop => {
+    Attached { plate_id, certificate_id } = shop.plate_with("H1", "MC-1", "North")
+    id = shop.ship([plate_id]).text_at("id")
+    replies = simulate(only: [], () => tasks.map_index(2, i => {
+      if i == 0 { shop.void_shipment(id) } else { shop.withdraw(plate_id, certificate_id) }
+    }))
+
+    expect replies[1].status() == 200
+    status = shop.clerk.get("/pieces/{plate_id}").text_at("status")
+    if replies[0].status() == 200 {
+      expect status == "uncut" and not replies[0].contains("withdrawn")
+    } else {
+      expect is_error(replies[0], 409, "no_certificate") and replies[0].text_at("field") == plate_id
+      expect status == "shipped" and shop.find_shipments("outdated=true") == [id]
+    }
+  })
+}

@@ -169,6 +169,10 @@ pub fn Shop.ship(
 
 pub fn Shop.void_shipment(self, id: Str) -> Reply { @inspector.post("/shipments/{id}/void", why) }
 
+pub const came_back = `{"reason":"it came back","back_in_stock":true}`
+
+pub fn Shop.take_back(self, id: Str) -> Reply { @inspector.post("/shipments/{id}/void", came_back) }
+
 // Follows the list of shipments to its end, and returns the ids.
 pub fn Shop.find_shipments(self, query: Str) -> List<Text> {
   var ids = List<Text>(), after = ""
