@@ -44,6 +44,7 @@ None.
 - A search of shipments by heat goes by the heat that each plate was shipped under and the one that it has now, and not by any that it had before or in between. Void shipments are found too.
 - A search by customer or order ignores white space at either end, in the filter and in the shipment, and that doesn't count toward a filter's 200 bytes. White space is whatever counts as blank: Unicode's spaces, tabs and line breaks, U+200B to U+200D, U+2060 and U+FEFF. Case and inner spaces matter, and replies show the text as it was sent.
 - A filter of shipments that's blank, or that no shipment could match, such as a heat with a space, gets 400. Any shipment's id serves as `after`, and an empty one asks for the first page. A shipment that comes to match while a client is paging is missing if it was already passed.
+- A list refuses an unknown query name even if it has no value, and refuses a value that has no name. A stray `&` is harmless. Routes other than the four lists ignore their queries.
 - An admin has no job until one is given, and may give themselves any.
 - An admin sets and resets passwords, so can act as someone else. The records don't show resets or changes of jobs.
 - An admin can't disable themselves or a later admin, or reset those passwords. Adding an admin leaves the earlier ones in place until they're disabled.

@@ -5,6 +5,7 @@ import server/account
 import server/http { Anyone, Created, NoLimit, Request, Response, SignedIn, Staff }
 import server/members
 import server/verbs { Verbs }
+import ./queries
 import ./state { admin_role, database, Job, Person }
 
 pub fn add_routes(edit router: http.Router<Text>) {
@@ -80,7 +81,8 @@ fn add(admin: Staff<Text>, request: Request, new: NewPerson) -> Response {
 
 data PeopleReply is Json { people: List<PersonReply> }
 
-fn list(_: Staff<Text>) -> PeopleReply {
+fn list(_: Staff<Text>, request: Request) -> PeopleReply {
+  queries.check_names(request, [])
   people = database.state().people.all().to_list()
   accounts = database.members()
   PeopleReply {

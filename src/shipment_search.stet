@@ -7,6 +7,7 @@ import server/http { Request, SignedIn }
 import server/store
 import server/verbs { Verbs }
 import ./packages { Summary }
+import ./queries
 import ./records { Heat, Line, Shipment, TypedHeat, heat_of, trimmed }
 import ./search { Paging, is_past }
 import ./state { database, ShipmentIndexes, State }
@@ -36,6 +37,7 @@ Page is Json { writes_null = true }
 fn list(_: SignedIn<Text>, request: Request, filters: Filters, paging: Paging) -> Page {
   claim before page_of(_, wanted, asked) { wanted == filters and asked == paging }
 
+  queries.check_names(request, ["heat", "customer", "order", "outdated", "after", "limit"])
   database.read(request, state => page_of(state, filters, paging))
 }
 
