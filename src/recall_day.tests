@@ -1,0 +1,119 @@
+// The first five cases of the ticket on faults in a recall, which run in order on one server. Its
+// sixth is in certificates.tests, and its seventh in old_records.tests.
+import server/scenarios { anonymous }
+import ./shop { Attached, Shop, came_back, certificate_json, is_error, why, with_shop }
+
+// The plates that aren't void, with their first certificates, and the ids of two shipments.
+data Steel {
+  a: Attached,
+  b: Attached,
+  c: Attached,
+  e: Attached,
+  f: Attached,
+  to_acme: Text,
+  to_brill: Text,
+}
+
+fn set_up(shop: Shop) -> Steel {
+  [a, b, c, d] = List.filled_by(4, _ => shop.plate_with("H1", "MC-1", "North")) else panic("four")
+  (e, f) = (shop.plate_with("H1", "MC-1", "South"), shop.plate_with("H2", "MC-1", "North"))
+  expect shop.void_plate(d.plate_id).status() == 200
+  to_acme = shop.ship([a.plate_id], "Acme", "PO-1").text_at("id")
+  to_brill = shop.ship([b.plate_id, f.plate_id], "Brill ", " PO-2").text_at("id")
+  Steel { a, b, c, e, f, to_acme, to_brill }
+}
+
+fn withdraw_each_copy(shop: Shop, steel: Steel) {
+  Steel { a, b, c, e, f, to_acme, to_brill } = steel
+  again = shop.inspector.post(
+    "/plates/{a.plate_id}/certificates",
+    certificate_json("H1", "MC-1", "North ", "355 MPa"),
+  )
+  second = Attached { ..a, certificate_id: again.text_at("id") }
+  expect shop.withdraw_for_copies(a) == [second, b, c]
+  expect shop.find_shipments("outdated=true") == [to_acme]
+  expect shop.withdraw_for_copies(second) == [b, c]
+  expect shop.withdraw_for_copies(b) == [c]
+  expect shop.find_shipments("outdated=true") == [to_acme, to_brill]
+  expect shop.withdraw_for_copies(c).is_empty()
+  for kept in [e, f] {
+    expect shop.clerk.get("/plates/{kept.plate_id}").text_at("certificates.0.id")
+      == kept.certificate_id
+  }
+}
+
+fn correct_a_package(shop: Shop, steel: Steel) {
+  (a, id) = (steel.a.plate_id, steel.to_acme)
+  for body in [why, `{"reason":"a new package","back_in_stock":false}`] {
+    expect is_error(shop.inspector.post("/shipments/{id}/void", body), 409, "no_certificate")
+  }
+
+  expect shop.find_shipments("outdated=true") == [id, steel.to_brill]
+  expect is_error(shop.cut(a, "part 10"), 409, "already_shipped")
+
+  expect shop.certify(a, "H1", "MC-2").status() == 201
+  expect shop.void_shipment(id).status() == 200
+  sent = shop.ship([a], "Acme", "PO-1")
+  expect sent.status() == 201 and sent.int_at("plates.0.certificates.size") == 1
+  expect sent.text_at("plates.0.certificates.0.number") == "MC-2"
+}
+
+fn take_steel_back(shop: Shop, steel: Steel) {
+  id = steel.to_brill
+  expect is_error(shop.void_shipment(id), 409, "no_certificate")
+  expect is_error(shop.clerk.post("/shipments/{id}/void", came_back), 403, "wrong_job")
+  expect shop.take_back(id).status() == 200
+  for back in [steel.b, steel.f] {
+    expect shop.clerk.get("/pieces/{back.plate_id}").text_at("status") == "uncut"
+  }
+
+  expect is_error(shop.void_shipment(id), 409, "voided")
+}
+
+fn search_with_stray_spaces(shop: Shop, steel: Steel) {
+  id = shop.ship([steel.e.plate_id], "Brill", "PO-2").text_at("id")
+  for query in ["customer=Brill", "customer=%09Brill%C2%A0", "order=PO-2"] {
+    expect shop.find_shipments(query) == [steel.to_brill, id]
+    expect shop.find_shipments("{query}&limit=1") == [steel.to_brill, id]
+    page = shop.clerk.get("/shipments?{query}")
+    expect page.text_at("shipments.0.customer") == "Brill "
+    expect page.text_at("shipments.0.order") == " PO-2"
+  }
+
+  for query in ["customer=brill", "customer=Br%20ill"] {
+    expect shop.find_shipments(query).is_empty()
+  }
+
+  expect shop.clerk.get("/shipments?customer=%20").status() == 400
+}
+
+fn misspell_filters(shop: Shop, steel: Steel) {
+  mistakes: List<(Text, Text)> = [
+    ("/shipments?Heat=H1", "Heat"),
+    ("/shipments?heat=H1&outdate", "outdate"),
+    ("/pieces?heat=H1&kind=remnant", "kind"),
+    ("/plates/{steel.a.plate_id}/pieces?heat=H1", "heat"),
+    ("/people?job=clerk", "job"),
+  ]
+  for (path, name) in mistakes {
+    reply = shop.admin.get(path)
+    expect is_error(reply, 400, "unknown_name") and reply.text_at("field") == name
+    expect anonymous().get(path).status() == 401
+  }
+
+  page = shop.clerk.get("/shipments?heat=H2&limit=5&")
+  expect page.int_at("shipments.size") == 1 and page.text_at("shipments.0.id") == steel.to_brill
+  expect anonymous().get("/healthz?x=1").status() == 200
+}
+
+test "a certificate is recalled, one package is corrected, and the other comes back"
+    with scenarios {
+  with_shop(shop => {
+    steel = set_up(shop)
+    withdraw_each_copy(shop, steel)
+    correct_a_package(shop, steel)
+    take_steel_back(shop, steel)
+    search_with_stray_spaces(shop, steel)
+    misspell_filters(shop, steel)
+  })
+}
