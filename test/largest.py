@@ -7,9 +7,11 @@ import os
 import subprocess
 import time
 from concurrent.futures import ThreadPoolExecutor
+from urllib.parse import quote
 
 MAX_PIECES = 5000
 MAX_CERTIFICATES = 200
+MAX_COPIES = 200
 DEPTH = 2000
 CORRECTIONS = 500
 # JSON takes six bytes for each of these, in a request or a reply, and no text takes more.
@@ -172,6 +174,25 @@ def most_corrected_labels(token):
     return package
 
 
+def largest_recall(token, package):
+    """Withdraws every copy of the certificate in the largest shipment, and takes the steel back."""
+    why, void = {"reason": LONGEST_TEXT}, f"/shipments/{package['id']}/void"
+    left = [{"plate_id": it["plate_id"], "certificate_id": it["certificates"][0]["id"]} for it in package["plates"]]
+    plate = register(token, "LOAD", 1)
+    for _ in range(MAX_CERTIFICATES):
+        id = ok(token, "POST", f"/plates/{plate}/certificates", largest_certificate("LOAD"))["id"]
+        left.append({"plate_id": plate, "certificate_id": id})
+    while left:
+        path = "/plates/{plate_id}/certificates/{certificate_id}/withdraw".format(**left.pop(0))
+        assert ok(token, "POST", path, why)["copies_in_force"] == left[:MAX_COPIES]
+
+    assert call(token, "POST", void, why)[1]["error"] == "no_certificate"
+    padded = "+" * 3000 + quote(LONGEST_TEXT) + "+" * 3000
+    found = ok(token, "GET", f"/shipments?outdated=true&customer={padded}")["shipments"]
+    assert [it["id"] for it in found] == [package["id"]]
+    assert "voided" in ok(token, "POST", void, {**why, "back_in_stock": True})
+
+
 def shipping_race(token):
     with ThreadPoolExecutor(16) as pool:
         for turn in range(20):
@@ -221,6 +242,7 @@ try:
     assert ok(token, "GET", f"/shipments/{package['id']}") == package
     assert ok(token, "GET", f"/shipments/{relabeled['id']}") == relabeled
     assert len(ok(token, "GET", "/shipments?heat=LOAD&outdated=false")["shipments"]) == 2
+    largest_recall(token, package)
 
     server.terminate()
     assert server.wait(20) == 0, "the server didn't stop cleanly"
