@@ -133,12 +133,7 @@ fn candidates(state: State, filters: Filters, after: Text?) -> List<Text> {
 
   if filters.outdated == "true" { return in_order(ids_with_withdrawals(state, after)) }
 
-  walk = state.shipments.all().after(after)
-  prove every id: Text {
-    if walk.plan.rows.get(id) is not none { is_past(id, after) }
-  }
-
-  walk.keys()
+  state.shipments.all().after(after).keys()
 }
 
 fn ids_on_order(state: State, order: Text, after: Text?) -> List<Text> {
