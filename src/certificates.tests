@@ -1,6 +1,6 @@
 import tasks
 import server/scenarios { stored_rows }
-import ./shop { certificate_json, is_error, why, with_shop }
+import ./shop { Attached, certificate_json, is_error, why, with_shop }
 
 test "every descendant carries certificates that were attached before or after it was cut"
     with scenarios {
@@ -60,6 +60,34 @@ test "a plate has at most 200 certificates" with scenarios {
     plate = shop.plate("H1", "10")
     for i in 0..200 { expect shop.certify(plate, "H1", "MC-{i}").status() == 201 }
     expect is_error(shop.certify(plate, "H1", "MC-200"), 409, "too_many_certificates")
+  })
+}
+
+test "withdrawn certificates count toward the 200, even after the heat is corrected"
+    with scenarios {
+  set_time_limit(2m)
+  with_shop(shop => {
+    Attached { plate_id, certificate_id } = shop.plate_with("H4", "MC-1", "North")
+    more = List.filled_by(199, i => shop.certify(plate_id, "H4", "MC-{i + 2}").text_at("id"))
+    for id in [certificate_id] + more { expect shop.withdraw(plate_id, id).status() == 200 }
+
+    expect is_error(shop.certify(plate_id, "H4", "MC-201"), 409, "too_many_certificates")
+    expect shop.correct_heat(plate_id, "H5").status() == 200
+    expect is_error(shop.certify(plate_id, "H5", "MC-201"), 409, "too_many_certificates")
+  })
+}
+
+test "a certificate with no results, or with 101, is refused" with scenarios {
+  with_shop(shop => {
+    plate = shop.plate_with("H7", "MC-1", "North").plate_id
+    for count in [0, 101] {
+      results = List.filled(count, `{"name":"yield","value":"372 MPa"}`).join(",")
+      body = "\{\"heat\":\"H7\",\"number\":\"MC-2\",\"issuer\":\"North\",\"results\":[{results}]}"
+      reply = shop.inspector.post("/plates/{plate}/certificates", body)
+      expect is_error(reply, 400, "bad_request") and reply.text_at("field") == "results"
+    }
+
+    expect shop.clerk.get("/plates/{plate}").int_at("certificates.size") == 1
   })
 }
 
@@ -123,6 +151,32 @@ test "a withdrawal names only the first 200 copies" with scenarios {
     attached = List.filled_by(202, _ => shop.plate_with("H3", "MC-9", "North"))
     expect shop.withdraw_for_copies(attached[0]) == attached[1..201]
     expect shop.withdraw_for_copies(attached[1]) == attached[2..]
+  })
+}
+
+test "a void plate's copy takes none of the 200 places" with scenarios {
+  set_time_limit(2m)
+  with_shop(shop => {
+    attached = List.filled_by(203, _ => shop.plate_with("H3", "MC-1", "North"))
+    expect shop.void_plate(attached[1].plate_id).status() == 200
+    expect shop.withdraw_for_copies(attached[0]) == attached[2..202]
+  })
+}
+
+test "a withdrawal's retry gets the first reply, with a copy that has since been withdrawn"
+    with scenarios {
+  with_shop(shop => {
+    (c, d) = (shop.plate_with("H2", "MC-1", "North"), shop.plate_with("H2", "MC-1", "North"))
+    path = "/plates/{c.plate_id}/certificates/{c.certificate_id}/withdraw"
+    with_key = shop.inspector.with_header("idempotency-key", "w-1")
+    first = with_key.post(path, why)
+    expect first.json_at("copies_in_force") == json.encode([d])
+    expect shop.withdraw_for_copies(d).is_empty()
+
+    retry = with_key.post(path, why)
+    expect retry.status() == 200 and retry.body == first.body
+    expect is_error(with_key.post(path, `{"reason":"another"}`), 409, "key_reused")
+    expect is_error(shop.inspector.post(path, why), 409, "withdrawn")
   })
 }
 

@@ -40,3 +40,23 @@ test "a package has at most 200 certificates" with scenarios {
     expect shipped.status() == 201 and shipped.int_at("plates.size") == 200
   })
 }
+
+test "pieces that shipped together take two packages once they have 201 certificates"
+    with scenarios {
+  set_time_limit(2m)
+  with_shop(shop => {
+    plates = List.filled_by(2, _ => shop.plate_with("H6", "MC-1", "North").plate_id)
+    id = shop.ship(plates).text_at("id")
+    for i in 2..=200 {
+      expect shop.certify(plates[0], "H6", "MC-{i}").status() == 201
+    }
+
+    expect shop.void_shipment(id).status() == 200
+
+    expect is_error(shop.ship(plates), 409, "too_many_certificates")
+    for (plate, count) in [(plates[0], 200), (plates[1], 1)] {
+      alone = shop.ship([plate])
+      expect alone.status() == 201 and alone.int_at("plates.0.certificates.size") == count
+    }
+  })
+}

@@ -1,6 +1,6 @@
 import tasks
 import server/scenarios { anonymous, stored_rows }
-import ./shop { Attached, ids_in, is_error, is_refused, shipment_json, why, with_shop }
+import ./shop { Attached, came_back, ids_in, is_error, is_refused, shipment_json, why, with_shop }
 
 test "a refusal names the first piece at fault, and gives the first reason that applies"
     with scenarios {
@@ -113,6 +113,41 @@ test "a shipment that couldn't be sent again isn't voided, so its steel stays th
     expect is_error(shop.void_shipment(id), 409, "no_certificate")
     expect shop.find_shipments("outdated=true") == [id]
     expect is_error(shop.cut(plate_id, "part 10"), 409, "already_shipped")
+  })
+}
+
+test "a void that's refused names the package's first plate that has no certificate"
+    with scenarios {
+  with_shop(shop => {
+    (a, b) = (shop.plate_with("H1", "MC-1", "North"), shop.plate_with("H1", "MC-1", "North"))
+    id = shop.ship([b.plate_id, a.plate_id]).text_at("id")
+    for it in [a, b] {
+      expect shop.withdraw(it.plate_id, it.certificate_id).status() == 200
+    }
+
+    refused = shop.void_shipment(id)
+    expect is_error(refused, 409, "no_certificate") and refused.text_at("field") == b.plate_id
+    expect shop.certify(b.plate_id, "H1", "MC-2").status() == 201
+    again = shop.void_shipment(id)
+    expect is_error(again, 409, "no_certificate") and again.text_at("field") == a.plate_id
+  })
+}
+
+test "back_in_stock has to be true or false, and only a shipment's void takes it" with scenarios {
+  with_shop(shop => {
+    attached = List.filled_by(2, _ => shop.plate_with("H1", "MC-1", "North"))
+    plates = attached.map(it => it.plate_id)
+    id = shop.ship(plates).text_at("id")
+    _ = shop.withdraw(plates[0], attached[0].certificate_id)
+    for value in [`"true"`, "1", "null"] {
+      body = "\{\"reason\":\"it came back\",\"back_in_stock\":{value}}"
+      reply = shop.inspector.post("/shipments/{id}/void", body)
+      expect is_error(reply, 400, "bad_request") and reply.text_at("field") == "back_in_stock"
+    }
+
+    expect plates.all(plate => shop.clerk.get("/pieces/{plate}").text_at("status") == "shipped")
+    in_stock = shop.plate_with("H1", "MC-1", "North").plate_id
+    expect is_error(shop.inspector.post("/plates/{in_stock}/void", came_back), 400, "unknown_name")
   })
 }
 
