@@ -1,5 +1,7 @@
 // The stored data, and the rules that every change to it has to follow. Rows are kept in memory,
 // and each change is synced to disk before its response is sent.
+part lookups, state_spec
+
 import error
 import server/saved_state { Tx }
 import server/store
@@ -95,55 +97,6 @@ pub type State {
 }
 
 pub State is store.Tables
-
-pub fn State.plate_of(self, piece: Piece) -> Plate {
-  @plates.get(piece.plate_id) else panic("a plate is never removed")
-}
-
-// For an id that's known to be a piece's.
-pub fn State.piece(self, id: Str) -> Piece {
-  @pieces.get(id) else panic("a piece is never removed")
-}
-
-pub fn State.former_labels_of(self, piece_id: Str) -> List<FormerLabel> {
-  // A route and a rule both call this, so only this claim would notice a mistake in it.
-  claim result == (@former_labels.row(piece_id) else [])
-
-  @former_labels.get(piece_id) else []
-}
-
-// The label that one of a shipment's pieces went with. `piece` is the row of `id`.
-pub fn State.label_as_shipped(self, shipment: Shipment, id: Str, piece: Piece) -> Label {
-  if shipment.corrected_labels.get(id) is some(label) { return label }
-  @former_labels.read(id, labels => labels.first()?.label else piece.label) else piece.label
-}
-
-pub spec fn State.is_in_force(self, plate_id: Text, id: Text) -> Bool {
-  @certificates.row((plate_id, id)) is some(certificate) and certificate.withdrawn is none
-}
-
-// Whether these are the ids of the plate's certificates in force and no others, oldest first.
-pub spec fn State.has_just_in_force(self, plate_id: Text, ids: [Text]) -> Bool {
-  (every id: Text { ids.has(id) == @is_in_force(plate_id, id) })
-    and every i in 1..ids.size { ids[i - 1] < ids[i] }
-}
-
-pub fn State.certificate_ids_in_force(self, plate_id: Str) -> List<Text> {
-  // A route and a rule both call this, so only this claim would notice a mistake in it.
-  claim @has_just_in_force(plate_id, result)
-
-  @certificates.all_with_key(it => it.in_force, plate_id).keys().map(key => key.1)
-}
-
-// Fails with 404 if there's no such plate, and with 409 if it's void.
-pub fn State.plate_in_force(self, id: Str) -> Plate {
-  plate = error.found(@plates.get(id))
-  if plate.voided is not none {
-    fail error.conflict("this plate was entered by mistake", code: "voided")
-  }
-
-  plate
-}
 
 pub const database = saved_state.Database<State>.new()
 
@@ -558,17 +511,6 @@ fn has_stamp(correction: Correction?, stamp: Stamp?) -> Bool {
   correction is none or correction?.made == stamp
 }
 
-pub fn State.has_certificate_in_force(self, plate_id: Str) -> Bool {
-  // A route and a rule both call this, so only this claim would notice a mistake in it.
-  claim result == any id: Text {
-    @certificates.row((plate_id, id)) is some(certificate) and certificate.withdrawn is none
-  }
-
-  rows = @certificates.all().under(plate_id).to_list()
-  prove every row in rows { @certificates.row((plate_id, row.0.1)) == row.1 }
-  rows.any(((_, certificate)) => certificate.withdrawn is none)
-}
-
 fn State.is_cut_void(self, id: Str) -> Bool {
   @cuts.get(id) is some(cut) and cut.voided is not none
 }
@@ -580,143 +522,7 @@ fn State.is_shipment_void(self, id: Str) -> Bool {
   @shipments.read(id, shipment => shipment.voided is not none) == true
 }
 
-pub fn State.has_job(self, user_id: Str, job: Job) -> Bool {
-  @people.get(user_id) is some(person) and person.jobs.has(job)
-}
-
 // A cut's loop states its progress by this same function, which is how the rule gets proved.
 pub fn grams_added_by(cut_id: Str, before: Pieces, after: Pieces) -> i128 {
   after.total_change(before, piece => piece.grams_from(cut_id))
-}
-
-// The parent of each cut in force is marked as used up by it. A new State starts out this way, and
-// `State.rules` shows that every change keeps it so.
-spec fn State.cuts_hold_their_parents(self) -> Bool {
-  every id: Text {
-    if @cuts.row(id) is some(cut) and cut.voided is none {
-      @pieces.row(cut.parent_id)?.status == :cut(id)
-    }
-  }
-}
-
-// The pieces of each shipment in force are marked as gone in it, and no others are. This too
-// is true of a new State, and after every change.
-spec fn State.shipments_hold_their_pieces(self) -> Bool {
-  every id: Text, piece_id: Text {
-    (@pieces.row(piece_id)?.status == :shipped(id))
-      == (@shipments.row(id) is some(shipment)
-        and shipment.voided is none
-        and shipment.piece_ids.has(piece_id))
-  }
-}
-
-// Each shipment lists the plates of its pieces, and no others. This also holds from the start.
-pub spec fn State.shipments_list_their_plates(self) -> Bool {
-  every id: Text {
-    if @shipments.row(id) is some(shipment) {
-      (every piece_id in shipment.piece_ids {
-        shipment.plates.any(plate => @pieces.row(piece_id)?.plate_id == plate.plate_id)
-      })
-        and every plate in shipment.plates {
-          shipment.piece_ids.any(piece_id => @pieces.row(piece_id)?.plate_id == plate.plate_id)
-        }
-    }
-  }
-}
-
-// Each piece is its plate, or was cut from a piece of that plate. This too is true of a new State,
-// and after every change.
-pub spec fn State.pieces_lead_to_plates(self) -> Bool {
-  every id: Text {
-    if @pieces.row(id) is some(piece) {
-      @plates.row(piece.plate_id) is not none and match piece.made_by {
-        none => piece.plate_id == id
-        some(cut_id) =>
-          @cuts.row(cut_id) is some(cut) and @pieces.row(cut.parent_id)?.plate_id == piece.plate_id
-      }
-    }
-  }
-}
-
-// Whether every earlier piece is still here, under the same plate. `State.rules` shows that this is
-// so after any change, and paging relies on it.
-pub spec fn State.keeps_pieces_of(self, earlier: State) -> Bool {
-  every id: Text {
-    if earlier.pieces.row(id) is some(piece) { @pieces.row(id)?.plate_id == piece.plate_id }
-  }
-}
-
-// Whether every earlier plate still has each of its heats, as its present one or a former one. That
-// too is so after any change.
-pub spec fn State.keeps_heats_of(self, earlier: State) -> Bool {
-  every id: Text, heat: Text {
-    if earlier.plates.row(id) is some(was) and was.has_had(heat) {
-      @plates.row(id) is some(plate) and plate.has_had(heat)
-    }
-  }
-}
-
-// Whether every earlier piece still has the same label.
-spec fn State.keeps_labels_of(self, earlier: State) -> Bool {
-  every id: Text {
-    if earlier.pieces.row(id) is some(was) { @pieces.row(id)?.label == was.label }
-  }
-}
-
-// Whether every shipment gives each earlier piece the label that it did before, whatever has been
-// corrected since. `State.rules` shows that this is so after any change.
-spec fn State.keeps_shipped_labels_of(self, earlier: State) -> Bool {
-  every shipment_id: Text, id: Text {
-    if @shipments.row(shipment_id) is some(shipment) and earlier.pieces.row(id) is some(was) {
-      @pieces.row(id) is some(piece)
-        and @label_as_shipped(shipment, id, piece) == earlier.label_as_shipped(shipment, id, was)
-    }
-  }
-}
-
-// Whether each plate's intact pieces have gained or lost just as much weight as the plate has.
-spec fn State.balances_each_plate_since(self, before: State) -> Bool {
-  every id: Text {
-    @pieces.sum_change(before.pieces, piece => piece.intact_grams_of(id))
-      == some((@plates.row(id)?.grams() else 0) - (before.plates.row(id)?.grams() else 0))
-  }
-}
-
-pub proof fn holds_at_the_start() {
-  claim State {}.cuts_hold_their_parents()
-  claim State {}.pieces_lead_to_plates()
-  claim State {}.shipments_hold_their_pieces()
-  claim State {}.shipments_list_their_plates()
-}
-
-pub proof fn no_piece_is_cut_twice(state: State, first_id: Text, second_id: Text) {
-  require state.cuts_hold_their_parents()
-  claim if state.cuts.row(first_id) is some(first)
-      and state.cuts.row(second_id) is some(second)
-      and first.voided is none
-      and second.voided is none
-      and first.parent_id == second.parent_id {
-    first_id == second_id
-  }
-}
-
-pub proof fn a_shipped_piece_is_nowhere_else(
-  state: State,
-  id: Text,
-  piece_id: Text,
-  other_id: Text,
-) {
-  require state.cuts_hold_their_parents(), state.shipments_hold_their_pieces()
-  require state.shipments.row(id) is some(shipment)
-    and shipment.voided is none
-    and shipment.piece_ids.has(piece_id)
-  claim if state.shipments.row(other_id) is some(other)
-      and other.voided is none
-      and other.piece_ids.has(piece_id) {
-    other_id == id
-  }
-
-  claim if state.cuts.row(other_id) is some(cut) and cut.voided is none {
-    cut.parent_id != piece_id
-  }
 }

@@ -1,0 +1,56 @@
+// The questions that the routes and the rules ask of the stored data.
+part of state
+
+pub fn State.plate_of(self, piece: Piece) -> Plate {
+  @plates.get(piece.plate_id) else panic("a plate is never removed")
+}
+
+// For an id that's known to be a piece's.
+pub fn State.piece(self, id: Str) -> Piece {
+  @pieces.get(id) else panic("a piece is never removed")
+}
+
+pub fn State.former_labels_of(self, piece_id: Str) -> List<FormerLabel> {
+  // A route and a rule both call this, so only this claim would notice a mistake in it.
+  claim result == (@former_labels.row(piece_id) else [])
+
+  @former_labels.get(piece_id) else []
+}
+
+// The label that one of a shipment's pieces went with. `piece` is the row of `id`.
+pub fn State.label_as_shipped(self, shipment: Shipment, id: Str, piece: Piece) -> Label {
+  if shipment.corrected_labels.get(id) is some(label) { return label }
+  @former_labels.read(id, labels => labels.first()?.label else piece.label) else piece.label
+}
+
+pub fn State.certificate_ids_in_force(self, plate_id: Str) -> List<Text> {
+  // A route and a rule both call this, so only this claim would notice a mistake in it.
+  claim @has_just_in_force(plate_id, result)
+
+  @certificates.all_with_key(it => it.in_force, plate_id).keys().map(key => key.1)
+}
+
+// Fails with 404 if there's no such plate, and with 409 if it's void.
+pub fn State.plate_in_force(self, id: Str) -> Plate {
+  plate = error.found(@plates.get(id))
+  if plate.voided is not none {
+    fail error.conflict("this plate was entered by mistake", code: "voided")
+  }
+
+  plate
+}
+
+pub fn State.has_certificate_in_force(self, plate_id: Str) -> Bool {
+  // A route and a rule both call this, so only this claim would notice a mistake in it.
+  claim result == any id: Text {
+    @certificates.row((plate_id, id)) is some(certificate) and certificate.withdrawn is none
+  }
+
+  rows = @certificates.all().under(plate_id).to_list()
+  prove every row in rows { @certificates.row((plate_id, row.0.1)) == row.1 }
+  rows.any(((_, certificate)) => certificate.withdrawn is none)
+}
+
+pub fn State.has_job(self, user_id: Str, job: Job) -> Bool {
+  @people.get(user_id) is some(person) and person.jobs.has(job)
+}
