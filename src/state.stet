@@ -1,6 +1,7 @@
 // The stored data, and the rules that every change to it has to follow. Rows are kept in memory,
 // and each change is synced to disk before its response is sent.
 part lookups, state_spec
+part rules/jobs, rules/history, rules/stamps
 
 import error
 import server/saved_state { Tx }
@@ -105,201 +106,11 @@ pub State is saved_state.Stored {
 
   // This runs after every change. If a rule is broken, nothing is saved.
   fn rules(before: State, after: State, edit tx: Tx) {
-    // A new table won't compile until it's listed here. Give it rules.
-    State { people, plates, pieces, cuts, certificates, shipments, former_labels } = after
+    State { plates, pieces, cuts, certificates, shipments, .. } = after
 
-    // Who may do what.
-
-    by_admin = people.all_changes(before.people, (_, _, _) => tx.role >= admin_role)
-    kept_by_admin = tx.keeps_rule("only an admin gives out jobs", by_admin)
-    proved require kept_by_admin
-
-    is_operator = before.has_job(tx.user_id, :operator)
-    is_inspector = before.has_job(tx.user_id, :inspector)
-    is_clerk = before.has_job(tx.user_id, :clerk)
-
-    plates_by_job = plates.all_changes(before.plates, (_, old_plate, _) => if old_plate is none {
-      is_clerk
-    } else {
-      is_inspector
-    })
-
-    kept_plates_by_job =
-      tx.keeps_rule("a clerk registers a plate, and an inspector corrects it", plates_by_job)
-    proved require kept_plates_by_job
-
-    cuts_by_job = cuts.all_changes(before.cuts, (_, old_cut, _) => if old_cut is none {
-      is_operator
-    } else {
-      is_inspector
-    })
-
-    kept_cuts_by_job =
-      tx.keeps_rule("an operator records a cut, and an inspector voids it", cuts_by_job)
-    proved require kept_cuts_by_job
-
-    certificates_by_job = certificates.all_changes(before.certificates, ((plate_id, _), _, _) => {
-      is_inspector or (is_clerk and not before.plates.has(plate_id))
-    })
-
-    kept_certificates_by_job = tx.keeps_rule(
-      "only an inspector changes a registered plate's certificates",
-      certificates_by_job,
-    )
-    proved require kept_certificates_by_job
-
-    shipments_by_job = shipments.all_changes(before.shipments, (_, old_shipment, _) => {
-      if old_shipment is none { is_clerk } else { is_inspector }
-    })
-
-    kept_shipments_by_job =
-      tx.keeps_rule("a clerk makes a shipment, and an inspector voids it", shipments_by_job)
-    proved require kept_shipments_by_job
-
-    labels_by_job = former_labels.all_changes(before.former_labels, (_, _, _) => is_inspector)
-    kept_labels_by_job = tx.keeps_rule("only an inspector corrects a label", labels_by_job)
-    proved require kept_labels_by_job
-    if not tx.skips_proof {
-      proved require is_inspector or after.keeps_labels_of(before)
-    }
-
-    // Nothing that was recorded is lost.
-
-    plates_stay = plates.all_changes(before.plates, (_, old_plate, new_plate) => {
-      was = old_plate else return true
-      was.voided is none and new_plate is some(plate) and is_correction(was, plate)
-    })
-
-    kept_plates_stay = tx.keeps_rule("a plate is never removed or rewritten", plates_stay)
-    proved require kept_plates_stay
-    if not tx.skips_proof {
-      proved require after.keeps_heats_of(before)
-    }
-
-    pieces_stay = pieces.all_changes(before.pieces, (id, old_piece, new_piece) => {
-      was = old_piece else return true
-      piece = new_piece else return false
-      piece == Piece { ..was, status: piece.status }
-        or (piece == Piece { ..was, label: piece.label }
-          and after.former_labels_of(id).size > before.former_labels_of(id).size)
-    })
-
-    kept_pieces_stay = tx.keeps_rule("a piece is never removed or rewritten", pieces_stay)
-    proved require kept_pieces_stay
-    if not tx.skips_proof {
-      proved require after.keeps_pieces_of(before)
-    }
-
-    labels_stay = former_labels.all_changes(before.former_labels, (id, _, new_labels) => {
-      (some(was), some(labels)) = (before.pieces.get(id), new_labels) else return false
-      was.status is not :voided
-        and pieces.get(id)?.label != was.label
-        and labels.last() is some(former)
-        and former.label == was.label
-        and labels == before.former_labels_of(id) + [former]
-    })
-
-    kept_labels_stay =
-      tx.keeps_rule("former labels gain only what a piece in force has just lost", labels_stay)
-    proved require kept_labels_stay
-
-    cuts_stay = cuts.all_changes(before.cuts, (_, old_cut, new_cut) => {
-      was = old_cut else return true
-      was.voided is none and new_cut is some(cut) and cut == Cut { ..was, voided: cut.voided }
-    })
-
-    kept_cuts_stay = tx.keeps_rule("a cut is never removed or rewritten", cuts_stay)
-    proved require kept_cuts_stay
-
-    certificates_stay = certificates.all_changes(
-      before.certificates,
-      (_, old_certificate, new_certificate) => {
-        was = old_certificate else return true
-        was.withdrawn is none
-          and new_certificate is some(certificate)
-          and certificate == Certificate { ..was, withdrawn: certificate.withdrawn }
-      },
-    )
-
-    kept_certificates_stay =
-      tx.keeps_rule("a certificate is never removed or rewritten", certificates_stay)
-    proved require kept_certificates_stay
-
-    shipments_stay = shipments.all_changes(before.shipments, (_, old_shipment, new_shipment) => {
-      was = old_shipment else return true
-      was.voided is none
-        and new_shipment is some(shipment)
-        and shipment == Shipment { ..was, voided: shipment.voided }
-    })
-
-    kept_shipments_stay = tx.keeps_rule("a shipment is never removed or rewritten", shipments_stay)
-    proved require kept_shipments_stay
-
-    people_stay = people.all_changes(before.people, (_, old_person, new_person) => {
-      was = old_person else return true
-      new_person?.name == was.name
-    })
-
-    kept_people_stay = tx.keeps_rule("a person is never removed or renamed", people_stay)
-    proved require kept_people_stay
-
-    // Every entry says who made it, and when.
-
-    // Otherwise a clerk or an operator could enter a correction along with what it corrects.
-    starts_uncorrected = plates.all_changes(before.plates, (_, old_plate, new_plate) => {
-      (none, some(plate)) = (old_plate, new_plate) else return true
-      plate.voided is none and plate.former_heats.is_empty()
-    })
-      and cuts.all_changes(before.cuts, (_, old_cut, new_cut) => {
-        (none, some(cut)) = (old_cut, new_cut) else return true
-        cut.voided is none
-      })
-      and certificates.all_changes(before.certificates, (_, old_certificate, new_certificate) => {
-        (none, some(certificate)) = (old_certificate, new_certificate) else return true
-        certificate.withdrawn is none
-      })
-      and shipments.all_changes(before.shipments, (_, old_shipment, new_shipment) => {
-        (none, some(shipment)) = (old_shipment, new_shipment) else return true
-        shipment.voided is none
-      })
-
-    kept_starts_uncorrected = tx.keeps_rule("a new entry has no corrections", starts_uncorrected)
-    proved require kept_starts_uncorrected
-
-    own = before.own_stamp(tx)
-    entries_stamped = plates.all_new_values(before.plates, it => it.registered, made => made == own)
-      and cuts.all_new_values(before.cuts, it => it.recorded, made => made == own)
-      and certificates.all_new_values(before.certificates, it => it.attached, made => made == own)
-      and shipments.all_new_values(before.shipments, it => it.shipped, made => made == own)
-    kept_entries_stamped =
-      tx.keeps_rule("an entry has its caller and the time of its change", entries_stamped)
-    proved require kept_entries_stamped
-
-    corrections_stamped = plates.all_new_values(
-      before.plates,
-      it => it.voided,
-      new => has_stamp(new, own),
-    )
-      and cuts.all_new_values(before.cuts, it => it.voided, new => has_stamp(new, own))
-      and shipments.all_new_values(before.shipments, it => it.voided, new => has_stamp(new, own))
-      and certificates.all_new_values(
-        before.certificates,
-        it => it.withdrawn,
-        new => has_stamp(new, own),
-      )
-      and plates.all_new_values(
-        before.plates,
-        it => it.former_heats,
-        heats => has_stamp(heats.last()?.corrected, own),
-      )
-      and former_labels.all_new_values(
-        before.former_labels,
-        it => it.last()?.corrected,
-        new => has_stamp(new, own),
-      )
-    kept_corrections_stamped =
-      tx.keeps_rule("a correction has its caller and the time of its change", corrections_stamped)
-    proved require kept_corrections_stamped
+    check_jobs(before, after, edit tx)
+    check_history(before, after, edit tx)
+    check_stamps(before, after, edit tx)
 
     // No piece is cut twice.
 
@@ -489,26 +300,6 @@ pub State is saved_state.Stored {
       tx.keeps_rule("a heat isn't corrected under a certificate in force", heats_still_match)
     proved require kept_heats_still_match
   }
-}
-
-// Whether the plate was only voided, or was given a new heat and keeps the old one on record.
-fn is_correction(was: Plate, plate: Plate) -> Bool {
-  plate == Plate { ..was, voided: plate.voided }
-    or (plate.former_heats.last() is some(former)
-      and former.heat == was.heat
-      and plate == Plate { ..was, heat: plate.heat, former_heats: was.former_heats + [former] })
-}
-
-// The only stamp that this change may save. Routes make theirs with `access.stamp_as`, which is
-// kept apart from this so that the rule would notice a mistake there.
-fn State.own_stamp(self, tx: Tx) -> Stamp? {
-  person = try @people.get(tx.user_id)
-  Stamp { user_id: tx.user_id, name: person.name, at: tx.now }
-}
-
-// Whether the correction, if there is one, has this stamp.
-fn has_stamp(correction: Correction?, stamp: Stamp?) -> Bool {
-  correction is none or correction?.made == stamp
 }
 
 fn State.is_cut_void(self, id: Str) -> Bool {
