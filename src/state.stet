@@ -1,7 +1,7 @@
 // The stored data, and the rules that every change to it has to follow. Rows are kept in memory,
 // and each change is synced to disk before its response is sent.
 part lookups, state_spec
-part rules/jobs, rules/history, rules/stamps
+part rules/jobs, rules/history, rules/stamps, rules/single_use, rules/shipping
 
 import error
 import server/saved_state { Tx }
@@ -106,128 +106,18 @@ pub State is saved_state.Stored {
 
   // This runs after every change. If a rule is broken, nothing is saved.
   fn rules(before: State, after: State, edit tx: Tx) {
-    State { plates, pieces, cuts, certificates, shipments, .. } = after
+    State { plates, pieces, cuts, certificates, .. } = after
 
     check_jobs(before, after, edit tx)
     check_history(before, after, edit tx)
     check_stamps(before, after, edit tx)
-
-    // No piece is cut twice.
-
-    uses_up_parent = cuts.all_changes(before.cuts, (id, old_cut, new_cut) => {
-      (none, some(cut)) = (old_cut, new_cut) else return true
-      before.pieces.get(cut.parent_id) is some(parent)
-        and parent.status is :uncut
-        and parent.kind is :plate | :remnant
-        and parent.weight == cut.weight
-        and pieces.get(cut.parent_id)?.status == :cut(id)
-    })
-
-    kept_uses_up_parent =
-      tx.keeps_rule("a cut uses up the whole of an uncut plate or remnant", uses_up_parent)
-    proved require kept_uses_up_parent
-
-    follows_cuts = pieces.all_changes(before.pieces, (id, old_piece, new_piece) => {
-      (some(was), some(piece)) = (old_piece, new_piece) else return true
-      match (was.status, piece.status) {
-        (:uncut, :cut(cut_id)) => cuts.get(cut_id)?.parent_id == id
-        (:cut(cut_id), :uncut) => after.is_cut_void(cut_id)
-        (:uncut, :voided) => match piece.made_by {
-          some(cut_id) => after.is_cut_void(cut_id)
-          none => plates.get(id) is some(plate) and plate.voided is not none
-        }
-        (:uncut, :shipped(shipment_id)) =>
-          shipments.has(shipment_id) and not before.shipments.has(shipment_id)
-        (:shipped(shipment_id), :uncut) => after.is_shipment_void(shipment_id)
-        (old_status, new_status) => old_status == new_status
-      }
-    })
-
-    kept_follows_cuts =
-      tx.keeps_rule("a piece's status follows its cuts and shipments", follows_cuts)
-    proved require kept_follows_cuts
-
-    voids_pieces = cuts.all_changes(before.cuts, (id, _, _) => {
-      not after.is_cut_void(id)
-        or pieces.all_with_key(it => it.made_by, id).values().all(piece => piece.status is :voided)
-    })
-
-    tx.guard_rule("a void cut's pieces are all void", voids_pieces)
+    check_single_use(before, after, edit tx)
+    check_shipping(before, after, edit tx)
     if not tx.skips_proof {
-      proved require if before.pieces_lead_to_plates() { voids_pieces }
       proved require if before.cuts_hold_their_parents() { after.cuts_hold_their_parents() }
-    }
-
-    // No piece is in two shipments, or is both shipped and cut.
-
-    takes_pieces = shipments.all_changes(before.shipments, (id, old_shipment, new_shipment) => {
-      (none, some(shipment)) = (old_shipment, new_shipment) else return true
-      shipment.piece_ids.all(piece_id => {
-        before.pieces.get(piece_id) is some(piece)
-          and piece.status is :uncut
-          and piece.kind is not :scrap
-          and pieces.get(piece_id)?.status == :shipped(id)
-      })
-    })
-
-    kept_takes_pieces = tx.keeps_rule("a shipment takes uncut pieces, and no scrap", takes_pieces)
-    proved require kept_takes_pieces
-
-    frees_pieces = shipments.all_changes(before.shipments, (_, _, new_shipment) => {
-      shipment = new_shipment else return true
-      shipment.voided is none
-        or shipment.piece_ids.all(piece_id => pieces.get(piece_id)?.status == :uncut)
-    })
-
-    kept_frees_pieces = tx.keeps_rule("voiding a shipment frees all of its pieces", frees_pieces)
-    proved require kept_frees_pieces
-    if not tx.skips_proof {
       proved require if before.shipments_hold_their_pieces() { after.shipments_hold_their_pieces() }
-    }
-
-    // A shipment says what the customer was given.
-
-    lists_plates = shipments.all_changes(before.shipments, (_, old_shipment, new_shipment) => {
-      (none, some(shipment)) = (old_shipment, new_shipment) else return true
-      plate_ids = shipment.piece_ids.map(piece_id => before.pieces.get(piece_id)?.plate_id)
-      plate_ids.all(plate_id => shipment.plates.any(plate => plate_id == plate.plate_id))
-        and shipment.plates.all(plate => plate_ids.any(plate_id => plate_id == plate.plate_id))
-    })
-
-    kept_lists_plates = tx.keeps_rule("a shipment lists just its pieces' plates", lists_plates)
-    proved require kept_lists_plates
-    if not tx.skips_proof {
       proved require if before.shipments_list_their_plates() { after.shipments_list_their_plates() }
     }
-
-    has_labels = shipments.all_changes(before.shipments, (_, old_shipment, new_shipment) => {
-      (none, some(shipment)) = (old_shipment, new_shipment) else return true
-      shipment.piece_ids.all(id => {
-        before.pieces.get(id) is some(piece)
-          and before.label_as_shipped(shipment, id, piece) == piece.label
-      })
-    })
-
-    kept_has_labels = tx.keeps_rule("a piece ships with the label that it has", has_labels)
-    proved require kept_has_labels
-    if not tx.skips_proof {
-      proved require after.keeps_shipped_labels_of(before)
-    }
-
-    is_certified = shipments.all_changes(before.shipments, (_, old_shipment, new_shipment) => {
-      (none, some(shipment)) = (old_shipment, new_shipment) else return true
-      shipment.plates.all(plate => {
-        in_force = before.certificate_ids_in_force(plate.plate_id)
-        before.plates.get(plate.plate_id)?.heat == plate.heat
-          and not plate.certificate_ids.is_empty()
-          and plate.certificate_ids.all(id => in_force.has(id))
-          and in_force.all(id => plate.certificate_ids.has(id))
-      })
-    })
-
-    kept_is_certified =
-      tx.keeps_rule("steel ships with its heat, and with its certificates in force", is_certified)
-    proved require kept_is_certified
 
     // No steel appears or vanishes.
 
@@ -300,17 +190,6 @@ pub State is saved_state.Stored {
       tx.keeps_rule("a heat isn't corrected under a certificate in force", heats_still_match)
     proved require kept_heats_still_match
   }
-}
-
-fn State.is_cut_void(self, id: Str) -> Bool {
-  @cuts.get(id) is some(cut) and cut.voided is not none
-}
-
-// This is asked for each of a shipment's pieces, so it mustn't copy the row.
-fn State.is_shipment_void(self, id: Str) -> Bool {
-  claim result == (@shipments.row(id) is some(shipment) and shipment.voided is not none)
-
-  @shipments.read(id, shipment => shipment.voided is not none) == true
 }
 
 // A cut's loop states its progress by this same function, which is how the rule gets proved.
