@@ -4,6 +4,8 @@
 None.
 
 ## Rules that must always hold
+`State.rules` in src/state.stet leads from each of these names to its checks.
+
 - **Jobs.** Only clerks register plates or ship pieces, and only operators record cuts. Only inspectors attach certificates later or correct entries, which includes correcting a label and voiding a shipment.
 - **History.** Nothing that was recorded is lost. A mistake is corrected by another entry, which says why. Correcting a label changes no piece's id, kind, weight, heat or status.
 - **Stamps.** Every entry, including a correction, says who made it and when.

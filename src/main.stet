@@ -1,5 +1,5 @@
 // Traces steel plates through cutting into parts, remnants and scrap. NOTES.md lists the rules that
-// must always hold, and `State.rules` in state.stet enforces those that are about stored data.
+// must always hold, and `State.rules` in state.stet leads to the checks of each.
 
 import cores
 import settings

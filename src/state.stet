@@ -1,7 +1,13 @@
-// The stored data, and the rules that every change to it has to follow. Rows are kept in memory,
-// and each change is synced to disk before its response is sent.
+// The stored data: its tables, their indexes, and the rules that every change has to follow. Rows
+// are kept in memory, and each change is synced to disk before its response is sent.
 part lookups, state_spec
-part rules/jobs, rules/history, rules/stamps, rules/single_use, rules/shipping
+part rules/jobs
+part rules/history
+part rules/stamps
+part rules/single_use
+part rules/shipping
+part rules/weights
+part rules/lineage
 
 import error
 import server/saved_state { Tx }
@@ -104,95 +110,35 @@ pub const database = saved_state.Database<State>.new()
 pub State is saved_state.Stored {
   keeps_members = true
 
-  // This runs after every change. If a rule is broken, nothing is saved.
+  // This runs after every change. If a rule is broken, nothing is saved. Each call below checks
+  // the rule of that name in NOTES.md, and is in the file of that name in rules/. The last three
+  // rules there aren't about what may be stored, so they're claims on the code that answers:
+  // - Searches: search_spec.stet and shipment_search_spec.stet
+  // - Copies: `are_first_copies` in copies.stet
+  // - Returns: `void_shipment` in shipments.stet
+  //
+  // A check has up to three kinds of line:
+  // - `tx.keeps_rule` and `tx.guard_rule` test the rows that changed, as the server runs.
+  // - `proved require` never runs. `stet prove` has to show that it's true of every route's change.
+  // - An `if not tx.skips_proof` block has the facts that are only proved, mostly because they're
+  //   about whole tables. The `if` lets off state.tests, which breaks the rules on purpose. It lets
+  //   off no route, since package.stet forbids `skip_proof`.
   fn rules(before: State, after: State, edit tx: Tx) {
-    State { plates, pieces, cuts, certificates, .. } = after
-
     check_jobs(before, after, edit tx)
     check_history(before, after, edit tx)
     check_stamps(before, after, edit tx)
     check_single_use(before, after, edit tx)
     check_shipping(before, after, edit tx)
+    check_weights(before, after, edit tx)
+    check_lineage(before, after, edit tx)
+
+    // What was true of all the records is still true. The checks' own `proved require` lines get
+    // through to the routes only because this function has some too.
     if not tx.skips_proof {
       proved require if before.cuts_hold_their_parents() { after.cuts_hold_their_parents() }
       proved require if before.shipments_hold_their_pieces() { after.shipments_hold_their_pieces() }
       proved require if before.shipments_list_their_plates() { after.shipments_list_their_plates() }
-    }
-
-    // No steel appears or vanishes.
-
-    cuts_balance = cuts.all_changes(before.cuts, (id, old_cut, new_cut) => {
-      (none, some(cut)) = (old_cut, new_cut) else return true
-      grams_added_by(id, before.pieces, pieces) == cut.weight.units
-    })
-
-    kept_cuts_balance = tx.keeps_rule("a cut's pieces add up to its weight", cuts_balance)
-    proved require kept_cuts_balance
-
-    shop_balances = pieces.total_change(before.pieces, piece => piece.intact_grams())
-      == plates.total_change(before.plates, plate => plate.grams())
-    kept_shop_balances =
-      tx.keeps_rule("the intact pieces add up to the plates' weight", shop_balances)
-    proved require kept_shop_balances
-
-    // The same for each plate by itself. No proof was found for `totals_match` across a loop, so
-    // the rule is stated twice: once to be checked on every change, and once to be proved.
-    plates_balance = pieces.totals_match(
-      before.pieces,
-      key: piece => piece.plate_id,
-      amount: piece => piece.intact_grams(),
-      totals: plates,
-      totals_before: before.plates,
-      total: plate => plate.grams(),
-    )
-    tx.guard_rule("a plate's intact pieces add up to its weight", plates_balance)
-    if not tx.skips_proof {
-      proved require if before.pieces_lead_to_plates() { after.balances_each_plate_since(before) }
-    }
-
-    // Every piece leads back to its plate.
-
-    same_plate = pieces.all_changes(before.pieces, (id, old_piece, new_piece) => {
-      (none, some(piece)) = (old_piece, new_piece) else return true
-      cut_id = piece.made_by else return piece.plate_id == id and plates.has(id)
-      not before.cuts.has(cut_id)
-        and cuts.get(cut_id) is some(cut)
-        and before.pieces.get(cut.parent_id)?.plate_id == piece.plate_id
-    })
-
-    kept_same_plate =
-      tx.keeps_rule("a piece comes with its cut, and belongs to its parent's plate", same_plate)
-    proved require kept_same_plate
-
-    if not tx.skips_proof {
       proved require if before.pieces_lead_to_plates() { after.pieces_lead_to_plates() }
     }
-
-    // No piece carries a certificate for another heat.
-
-    heats_match = certificates.all_changes(
-      before.certificates,
-      ((plate_id, _), _, new_certificate) => {
-        certificate = new_certificate else return true
-        certificate.withdrawn is not none or plates.get(plate_id)?.heat == certificate.heat
-      },
-    )
-
-    kept_heats_match = tx.keeps_rule("a certificate in force is for its plate's heat", heats_match)
-    proved require kept_heats_match
-
-    heats_still_match = plates.all_changes(before.plates, (id, old_plate, new_plate) => {
-      (some(was), some(plate)) = (old_plate, new_plate) else return true
-      plate.heat == was.heat or not after.has_certificate_in_force(id)
-    })
-
-    kept_heats_still_match =
-      tx.keeps_rule("a heat isn't corrected under a certificate in force", heats_still_match)
-    proved require kept_heats_still_match
   }
-}
-
-// A cut's loop states its progress by this same function, which is how the rule gets proved.
-pub fn grams_added_by(cut_id: Str, before: Pieces, after: Pieces) -> i128 {
-  after.total_change(before, piece => piece.grams_from(cut_id))
 }
