@@ -23,6 +23,13 @@ pub fn State.label_as_shipped(self, shipment: Shipment, id: Str, piece: Piece) -
   @former_labels.read(id, labels => labels.first()?.label else piece.label) else piece.label
 }
 
+pub fn State.has_certificate_in_force(self, plate_id: Str) -> Bool {
+  // Routes and a rule both call this, so only this claim would notice a mistake in it.
+  claim result == @is_certified(plate_id)
+
+  @certificates.count_by(it => it.in_force, plate_id) > 0
+}
+
 pub fn State.certificate_ids_in_force(self, plate_id: Str) -> List<Text> {
   // A route and a rule both call this, so only this claim would notice a mistake in it.
   claim @has_just_in_force(plate_id, result)
@@ -38,17 +45,6 @@ pub fn State.plate_in_force(self, id: Str) -> Plate {
   }
 
   plate
-}
-
-pub fn State.has_certificate_in_force(self, plate_id: Str) -> Bool {
-  // A route and a rule both call this, so only this claim would notice a mistake in it.
-  claim result == any id: Text {
-    @certificates.row((plate_id, id)) is some(certificate) and certificate.withdrawn is none
-  }
-
-  rows = @certificates.all().under(plate_id).to_list()
-  prove every row in rows { @certificates.row((plate_id, row.0.1)) == row.1 }
-  rows.any(((_, certificate)) => certificate.withdrawn is none)
 }
 
 pub fn State.has_job(self, user_id: Str, job: Job) -> Bool {

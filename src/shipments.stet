@@ -37,15 +37,11 @@ fn ship(caller: SignedIn<Text>, request: Request, new: NewShipment) -> Response 
   })
 }
 
-spec fn is_certified(state: State, plate_id: Text) -> Bool {
-  any id: Text { state.is_in_force(plate_id, id) }
-}
-
 spec fn can_be_shipped(state: State, id: Text) -> Bool {
   state.pieces.row(id) is some(piece)
     and piece.status is :uncut
     and piece.kind is :plate | :part | :remnant
-    and is_certified(state, piece.plate_id)
+    and state.is_certified(piece.plate_id)
 }
 
 // Fails with the reason if this piece can't be shipped.
@@ -64,7 +60,7 @@ fn check_piece(state: State, id: Str) {
     fail error.conflict("scrap can't be shipped", code: "not_shippable")
   }
 
-  if state.certificates.count_by(it => it.in_force, piece.plate_id) == 0 {
+  if not state.has_certificate_in_force(piece.plate_id) {
     fail error.conflict("its plate has no certificate in force", code: "no_certificate")
   }
 }
@@ -192,14 +188,14 @@ fn void_shipment(edit state: State, id: Str, voided: Correction, back_in_stock: 
   claim succeeds
     == ((old state).shipments.row(id) is some(was)
       and was.voided is none
-      and (back_in_stock or every plate in was.plates { is_certified(old state, plate.plate_id) }))
+      and (back_in_stock or every plate in was.plates { (old state).is_certified(plate.plate_id) }))
   claim if fails { identical(state, old state) }
 
   // Steel that a customer still has is never freed without a certificate to ship it again with.
   claim if not back_in_stock and (old state).shipments_list_their_plates() {
     every piece_id: Text {
       if (old state).pieces.row(piece_id) is some(was)
-          and not is_certified(old state, was.plate_id) {
+          and not (old state).is_certified(was.plate_id) {
         state.pieces.row(piece_id) == was
       }
     }
@@ -212,9 +208,9 @@ fn void_shipment(edit state: State, id: Str, voided: Correction, back_in_stock: 
 
   if not back_in_stock {
     for done, plate in shipment.plates {
-      invariant every i in 0..done { is_certified(state, shipment.plates[i].plate_id) }
+      invariant every i in 0..done { state.is_certified(shipment.plates[i].plate_id) }
 
-      if state.certificates.count_by(it => it.in_force, plate.plate_id) == 0 {
+      if not state.has_certificate_in_force(plate.plate_id) {
         refusal = error.conflict(
           "this plate has no certificate in force, so attach one first, unless it's back in stock",
           code: "no_certificate",

@@ -6,6 +6,10 @@ pub spec fn State.is_in_force(self, plate_id: Text, id: Text) -> Bool {
   @certificates.row((plate_id, id)) is some(certificate) and certificate.withdrawn is none
 }
 
+pub spec fn State.is_certified(self, plate_id: Text) -> Bool {
+  any id: Text { @is_in_force(plate_id, id) }
+}
+
 // Whether these are the ids of the plate's certificates in force and no others, oldest first.
 pub spec fn State.has_just_in_force(self, plate_id: Text, ids: [Text]) -> Bool {
   (every id: Text { ids.has(id) == @is_in_force(plate_id, id) })
