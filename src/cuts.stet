@@ -6,6 +6,7 @@ import server/saved_state { Tx }
 import server/verbs { Verbs }
 import ./access { Why }
 import ./records { Correction, Cut, Kg, Kind, Label, Piece, Weight }
+import ./refusals
 import ./replies { CorrectionReply, PieceReply, StampReply }
 import ./state { database, grams_added_by, Pieces, State }
 
@@ -47,13 +48,7 @@ spec fn can_be_cut(parent: Piece, outputs: Outputs) -> Bool {
 fn check_cut(parent: Piece, outputs: Outputs) {
   claim succeeds == can_be_cut(parent, outputs)
 
-  match parent.status {
-    :uncut => {}
-    :cut(_) => fail error.conflict("this piece has already been cut", code: "already_cut")
-    :voided => fail error.conflict("this piece was entered by mistake", code: "voided")
-    :shipped(_) => fail error.conflict("this piece has been shipped", code: "already_shipped")
-  }
-
+  refusals.check_uncut(parent)
   if parent.kind is :part | :scrap {
     fail error.conflict("only a plate or a remnant can be cut", code: "not_cuttable")
   }

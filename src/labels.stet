@@ -6,6 +6,7 @@ import server/saved_state { Tx }
 import server/verbs { Verbs }
 import ./access
 import ./records { FormerLabel, Label, Line, Piece }
+import ./refusals
 import ./state { database, State }
 import ./tracing
 
@@ -49,10 +50,7 @@ fn correct_label(edit state: State, tx: Tx, id: Str, new: NewLabel) {
 
   corrected = access.correction(state, tx, new.reason)
   piece = error.found(state.pieces.get(id))
-  if piece.status is :voided {
-    fail error.conflict("this piece was entered by mistake", code: "voided")
-  }
-
+  refusals.check_not_void(piece)
   if new.label == piece.label {
     fail error.conflict("the piece already has that label", code: "same_label")
   }

@@ -7,6 +7,7 @@ import server/verbs { Verbs }
 import ./access
 import ./packages { Package }
 import ./records { Correction, Label, Line, Piece, Shipment, ShippedPlate }
+import ./refusals
 import ./state { database, State }
 
 pub fn add_routes(edit router: http.Router<Text>) {
@@ -49,13 +50,7 @@ fn check_piece(state: State, id: Str) {
   claim succeeds == can_be_shipped(state, id)
 
   piece = error.found(state.pieces.get(id))
-  match piece.status {
-    :uncut => {}
-    :voided => fail error.conflict("this piece was entered by mistake", code: "voided")
-    :cut(_) => fail error.conflict("this piece has already been cut", code: "already_cut")
-    :shipped(_) => fail error.conflict("this piece has been shipped", code: "already_shipped")
-  }
-
+  refusals.check_uncut(piece)
   if piece.kind is :scrap {
     fail error.conflict("scrap can't be shipped", code: "not_shippable")
   }
