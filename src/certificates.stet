@@ -40,8 +40,7 @@ fn attach(caller: SignedIn<Text>, request: Request, id: Str, new: NewCertificate
   database.write(request, caller, (state, tx) => {
     attached = access.stamp_as(state, tx, :inspector)
     certificate_id = add(edit state, edit tx, id, new, attached)
-    stored = state.certificates.get((id, certificate_id)) else panic("it was just added")
-    Created(reply(certificate_id, stored)).respond()
+    Created(reply(certificate_id, state.certificate(id, certificate_id))).respond()
   })
 }
 

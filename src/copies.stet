@@ -66,8 +66,7 @@ pub fn in_force(state: State, original: Certificate) -> List<CopyReply> {
     }
 
     (plate_id, certificate_id) = row.key()
-    plate = state.plates.get(plate_id) else panic("a plate is never removed")
-    if plate.voided is none { found.push(CopyReply { plate_id, certificate_id }) }
+    if state.plate(plate_id).voided is none { found.push(CopyReply { plate_id, certificate_id }) }
     if found.size == max_listed { break }
   }
 

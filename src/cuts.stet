@@ -158,7 +158,7 @@ fn void_cut(edit state: State, id: Str, voided: Correction) {
   }
 
   weight = void_pieces_of(edit state, id)
-  parent = state.pieces.get(cut.parent_id) else panic("a cut's parent is never removed")
+  parent = state.piece(cut.parent_id)
   if parent.status != :cut(id) { panic("a cut in force holds its parent") }
   if weight != parent.weight { panic("a cut's pieces weigh what its parent did") }
 
@@ -188,7 +188,7 @@ fn void_pieces_of(edit state: State, cut_id: Str) -> Kg {
           and state.pieces.row(key) == Piece { ..was, status: :voided })
     }
 
-    piece = state.pieces.get(id) else panic("the index has just listed it")
+    piece = state.piece(id)
     if piece.status is not :uncut { fail why_not_voidable(state, cut_id) }
 
     total += piece.weight

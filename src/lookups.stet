@@ -1,13 +1,22 @@
 // The questions that the routes and the rules ask of the stored data.
 part of state
 
-pub fn State.plate_of(self, piece: Piece) -> Plate {
-  @plates.get(piece.plate_id) else panic("a plate is never removed")
+// The next four are for an id that came from the records, so its row has to be there. Look up one
+// that a client sent with `get`.
+
+pub fn State.plate(self, id: Str) -> Plate {
+  @plates.get(id) else panic("a plate is never removed")
 }
 
-// For an id that's known to be a piece's.
+// A plate is also a piece, under the same id.
 pub fn State.piece(self, id: Str) -> Piece {
   @pieces.get(id) else panic("a piece is never removed")
+}
+
+pub fn State.cut(self, id: Str) -> Cut { @cuts.get(id) else panic("a cut is never removed") }
+
+pub fn State.certificate(self, plate_id: Str, id: Str) -> Certificate {
+  @certificates.get((plate_id, id)) else panic("a certificate is never removed")
 }
 
 pub fn State.former_labels_of(self, piece_id: Str) -> List<FormerLabel> {

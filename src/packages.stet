@@ -133,10 +133,9 @@ fn packed_plate(
   PackedPlate {
     plate_id,
     heat,
-    certificates: certificate_ids.map(id => {
-      stored = state.certificates.get((plate_id, id)) else panic("a certificate is never removed")
-      certificates.reply(id, stored)
-    }),
+    certificates: certificate_ids.map(
+      id => certificates.reply(id, state.certificate(plate_id, id))
+    ),
     pieces: pieces
       .filter(((_, piece)) => piece.plate_id == plate_id)
       .map(((id, piece)) => PackedPiece {

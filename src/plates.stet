@@ -73,7 +73,7 @@ fn void(caller: SignedIn<Text>, request: Request, id: Str, why: Why) -> Response
   database.write(request, caller, (state, tx) => {
     voided = access.correction(state, tx, why.reason)
     plate = state.plate_in_force(id)
-    whole = state.pieces.get(id) else panic("a plate is also a piece")
+    whole = state.piece(id)
     if whole.made_by is not none or whole.weight != plate.weight {
       panic("a plate's own piece is the whole plate")
     }
@@ -165,7 +165,7 @@ data PlateReply is Json {
 
 fn plate_reply(state: State, id: Str) -> PlateReply {
   plate = error.found(state.plates.get(id))
-  whole = state.pieces.get(id) else panic("a plate is also a piece")
+  whole = state.piece(id)
   PlateReply {
     id,
     heat: plate.heat,

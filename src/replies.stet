@@ -66,7 +66,7 @@ pub fn piece(state: State, id: Str, stored: Piece) -> PieceReply {
     kind: stored.kind,
     weight_kg: stored.weight,
     label: stored.label,
-    heat: state.plate_of(stored).heat,
+    heat: state.plate(stored.plate_id).heat,
     plate_id: stored.plate_id,
     status: match stored.status {
       :uncut => :uncut

@@ -78,7 +78,7 @@ fn plates_of(state: State, piece_ids: [Text]) -> List<ShippedPlate> {
 
   Set.of(piece_ids.map(id => state.piece(id).plate_id)).map(plate_id => ShippedPlate {
     plate_id,
-    heat: (state.plates.get(plate_id) else panic("a plate is never removed")).heat,
+    heat: state.plate(plate_id).heat,
     certificate_ids: state.certificate_ids_in_force(plate_id),
   })
 }

@@ -125,14 +125,14 @@ fn lineage(state: State, id: Str) -> List<Step> {
         and every step in steps { state.pieces.row(id)?.plate_id == step.piece.plate_id }
     }
 
-    stored = state.pieces.get(next_id) else panic("a cut's parent is never removed")
+    stored = state.piece(next_id)
     piece = replies.piece(state, next_id, stored)
     cut_id = stored.made_by else {
-      steps.push(Step { piece, recorded: replies.stamp(state.plate_of(stored).registered) })
+      steps.push(Step { piece, recorded: replies.stamp(state.plate(stored.plate_id).registered) })
       return steps.reversed()
     }
 
-    cut = state.cuts.get(cut_id) else panic("a cut is never removed")
+    cut = state.cut(cut_id)
     steps.push(Step { piece, recorded: replies.stamp(cut.recorded) })
     next_id = cut.parent_id
   }
