@@ -1,6 +1,6 @@
 import tasks
 import server/scenarios { stored_rows }
-import ./shop { Attached, certificate_json, is_error, why, with_shop }
+import ./shop { Attached, Shop, certificate_json, is_error, why, with_shop }
 
 test "every descendant carries certificates that were attached before or after it was cut"
     with scenarios {
@@ -67,7 +67,7 @@ test "withdrawn certificates count toward the 200, even after the heat is correc
     with scenarios {
   set_time_limit(2m)
   with_shop(shop => {
-    Attached { plate_id, certificate_id } = shop.plate_with("H4", "MC-1", "North")
+    Attached { plate_id, certificate_id } = shop.certificate_of(shop.certified_plate("H4"))
     more = List.filled_by(199, i => shop.certify(plate_id, "H4", "MC-{i + 2}").text_at("id"))
     for id in [certificate_id] + more { expect shop.withdraw(plate_id, id).status() == 200 }
 
@@ -79,7 +79,7 @@ test "withdrawn certificates count toward the 200, even after the heat is correc
 
 test "a certificate with no results, or with 101, is refused" with scenarios {
   with_shop(shop => {
-    plate = shop.plate_with("H7", "MC-1", "North").plate_id
+    plate = shop.certified_plate("H7")
     for count in [0, 101] {
       results = List.filled(count, `{"name":"yield","value":"372 MPa"}`).join(",")
       body = "\{\"heat\":\"H7\",\"number\":\"MC-2\",\"issuer\":\"North\",\"results\":[{results}]}"
@@ -123,10 +123,15 @@ test "a long certificate in Russian is accepted from a client that escapes its l
   })
 }
 
+// Registers so many plates with the same certificate, and returns those copies.
+fn add_copies(shop: Shop, count: Size) -> List<Attached> {
+  List.filled_by(count, _ => shop.certificate_of(shop.certified_plate("H1")))
+}
+
 test "a withdrawal names the copies that are still in force, and withdraws none of them"
     with scenarios {
   with_shop(shop => {
-    attached = List.filled_by(3, _ => shop.plate_with("H1", "MC-1", "North"))
+    attached = add_copies(shop, 3)
     expect shop.withdraw_for_copies(attached[1]) == [attached[0], attached[2]]
     expect shop.ship([attached[2].plate_id]).status() == 201
     expect shop.withdraw_for_copies(attached[0]) == [attached[2]]
@@ -136,19 +141,19 @@ test "a withdrawal names the copies that are still in force, and withdraws none 
 
 test "a copy is found through any white space, and from a void plate" with scenarios {
   with_shop(shop => {
-    original = shop.plate_with("h1", "\u{feff}MC-1", "North\u{a0}")
-    spaced = shop.plate_with("H1", "MC-1\u{200b}", "\tNorth")
-    _ = shop.plate_with("H1", "MC- 1", "North")
-    _ = shop.plate_with("H1", "MC-1N", "orth")
-    expect shop.void_plate(original.plate_id).status() == 200
-    expect shop.withdraw_for_copies(original) == [spaced]
+    original = shop.certified_plate("h1", number: "\u{feff}MC-1", issuer: "North\u{a0}")
+    spaced = shop.certified_plate("H1", number: "MC-1\u{200b}", issuer: "\tNorth")
+    _ = shop.certified_plate("H1", number: "MC- 1", issuer: "North")
+    _ = shop.certified_plate("H1", number: "MC-1N", issuer: "orth")
+    expect shop.void_plate(original).status() == 200
+    expect shop.withdraw_for_copies(shop.certificate_of(original)) == [shop.certificate_of(spaced)]
   })
 }
 
 test "a withdrawal names only the first 200 copies" with scenarios {
   set_time_limit(2m)
   with_shop(shop => {
-    attached = List.filled_by(202, _ => shop.plate_with("H3", "MC-9", "North"))
+    attached = add_copies(shop, 202)
     expect shop.withdraw_for_copies(attached[0]) == attached[1..201]
     expect shop.withdraw_for_copies(attached[1]) == attached[2..]
   })
@@ -157,7 +162,7 @@ test "a withdrawal names only the first 200 copies" with scenarios {
 test "a void plate's copy takes none of the 200 places" with scenarios {
   set_time_limit(2m)
   with_shop(shop => {
-    attached = List.filled_by(203, _ => shop.plate_with("H3", "MC-1", "North"))
+    attached = add_copies(shop, 203)
     expect shop.void_plate(attached[1].plate_id).status() == 200
     expect shop.withdraw_for_copies(attached[0]) == attached[2..202]
   })
@@ -166,7 +171,7 @@ test "a void plate's copy takes none of the 200 places" with scenarios {
 test "a withdrawal's retry gets the first reply, with a copy that has since been withdrawn"
     with scenarios {
   with_shop(shop => {
-    (c, d) = (shop.plate_with("H2", "MC-1", "North"), shop.plate_with("H2", "MC-1", "North"))
+    [c, d] = add_copies(shop, 2) else panic("two")
     path = "/plates/{c.plate_id}/certificates/{c.certificate_id}/withdraw"
     with_key = shop.inspector.with_header("idempotency-key", "w-1")
     first = with_key.post(path, why)
@@ -183,7 +188,7 @@ test "a withdrawal's retry gets the first reply, with a copy that has since been
 test "when copies are withdrawn together, each reply names those that were still left"
     with scenarios {
   with_shop(shop => {
-    attached = List.filled_by(3, _ => shop.plate_with("H1", "MC-1", "North"))
+    attached = add_copies(shop, 3)
     lists = simulate(only: [], () => tasks.map_index(3, i => shop.withdraw_for_copies(attached[i])))
 
     expect lists.map(list => list.size).sorted() == [0, 1, 2]

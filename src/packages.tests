@@ -45,7 +45,7 @@ test "pieces that shipped together take two packages once they have 201 certific
     with scenarios {
   set_time_limit(2m)
   with_shop(shop => {
-    plates = List.filled_by(2, _ => shop.plate_with("H6", "MC-1", "North").plate_id)
+    plates = List.filled_by(2, _ => shop.certified_plate("H6"))
     id = shop.ship(plates).text_at("id")
     for i in 2..=200 {
       expect shop.certify(plates[0], "H6", "MC-{i}").status() == 201

@@ -15,8 +15,9 @@ data Steel {
 }
 
 fn set_up(shop: Shop) -> Steel {
-  [a, b, c, d] = List.filled_by(4, _ => shop.plate_with("H1", "MC-1", "North")) else panic("four")
-  (e, f) = (shop.plate_with("H1", "MC-1", "South"), shop.plate_with("H2", "MC-1", "North"))
+  plates = List.filled_by(4, _ => shop.certified_plate("H1"))
+    + [shop.certified_plate("H1", issuer: "South"), shop.certified_plate("H2")]
+  [a, b, c, d, e, f] = plates.map(plate => shop.certificate_of(plate)) else panic("six")
   expect shop.void_plate(d.plate_id).status() == 200
   to_acme = shop.ship([a.plate_id], "Acme", "PO-1").text_at("id")
   to_brill = shop.ship([b.plate_id, f.plate_id], "Brill ", " PO-2").text_at("id")
@@ -36,10 +37,7 @@ fn withdraw_each_copy(shop: Shop, steel: Steel) {
   expect shop.withdraw_for_copies(b) == [c]
   expect shop.find_shipments("outdated=true") == [to_acme, to_brill]
   expect shop.withdraw_for_copies(c).is_empty()
-  for kept in [e, f] {
-    expect shop.clerk.get("/plates/{kept.plate_id}").text_at("certificates.0.id")
-      == kept.certificate_id
-  }
+  for kept in [e, f] { expect shop.certificate_of(kept.plate_id) == kept }
 }
 
 fn correct_a_package(shop: Shop, steel: Steel) {

@@ -10,7 +10,7 @@ test "a refusal names the first piece at fault, and gives the first reason that 
     _ = shop.void_cut(mistake.text_at("id"))
     [shipped, scrap, part] = ids_in(shop.cut(plate, "part 1, scrap 1, part 1")) else panic("three")
     expect shop.ship([shipped]).status() == 201
-    _ = shop.withdraw(plate, shop.clerk.get("/plates/{plate}").text_at("certificates.0.id"))
+    _ = shop.withdraw(plate, shop.certificate_of(plate).certificate_id)
 
     // None of these has a certificate in force, and the voided one is scrap too.
     faults: List<(Text, Int, Text)> = [
@@ -106,7 +106,7 @@ test "voiding a shipment frees its pieces, and keeps its package" with scenarios
 test "a shipment that couldn't be sent again isn't voided, so its steel stays the customer's"
     with scenarios {
   with_shop(shop => {
-    Attached { plate_id, certificate_id } = shop.plate_with("H1", "MC-1", "North")
+    Attached { plate_id, certificate_id } = shop.certificate_of(shop.certified_plate("H1"))
     id = shop.ship([shop.certified_plate("H2", "1"), plate_id]).text_at("id")
     _ = shop.withdraw(plate_id, certificate_id)
 
@@ -119,26 +119,23 @@ test "a shipment that couldn't be sent again isn't voided, so its steel stays th
 test "a void that's refused names the package's first plate that has no certificate"
     with scenarios {
   with_shop(shop => {
-    (a, b) = (shop.plate_with("H1", "MC-1", "North"), shop.plate_with("H1", "MC-1", "North"))
-    id = shop.ship([b.plate_id, a.plate_id]).text_at("id")
-    for it in [a, b] {
-      expect shop.withdraw(it.plate_id, it.certificate_id).status() == 200
-    }
+    (a, b) = (shop.certified_plate("H1"), shop.certified_plate("H1"))
+    id = shop.ship([b, a]).text_at("id")
+    for plate in [a, b] { _ = shop.withdraw_for_copies(shop.certificate_of(plate)) }
 
     refused = shop.void_shipment(id)
-    expect is_error(refused, 409, "no_certificate") and refused.text_at("field") == b.plate_id
-    expect shop.certify(b.plate_id, "H1", "MC-2").status() == 201
+    expect is_error(refused, 409, "no_certificate") and refused.text_at("field") == b
+    expect shop.certify(b, "H1", "MC-2").status() == 201
     again = shop.void_shipment(id)
-    expect is_error(again, 409, "no_certificate") and again.text_at("field") == a.plate_id
+    expect is_error(again, 409, "no_certificate") and again.text_at("field") == a
   })
 }
 
 test "back_in_stock has to be true or false, and only a shipment's void takes it" with scenarios {
   with_shop(shop => {
-    attached = List.filled_by(2, _ => shop.plate_with("H1", "MC-1", "North"))
-    plates = attached.map(it => it.plate_id)
+    plates = [shop.certified_plate("H1"), shop.certified_plate("H1")]
     id = shop.ship(plates).text_at("id")
-    _ = shop.withdraw(plates[0], attached[0].certificate_id)
+    _ = shop.withdraw_for_copies(shop.certificate_of(plates[0]))
     for value in [`"true"`, "1", "null"] {
       body = "\{\"reason\":\"it came back\",\"back_in_stock\":{value}}"
       reply = shop.inspector.post("/shipments/{id}/void", body)
@@ -146,7 +143,7 @@ test "back_in_stock has to be true or false, and only a shipment's void takes it
     }
 
     expect plates.all(plate => shop.clerk.get("/pieces/{plate}").text_at("status") == "shipped")
-    in_stock = shop.plate_with("H1", "MC-1", "North").plate_id
+    in_stock = shop.certified_plate("H1")
     expect is_error(shop.inspector.post("/plates/{in_stock}/void", came_back), 400, "unknown_name")
   })
 }
@@ -214,7 +211,7 @@ test "a piece that's shipped as its certificate is withdrawn goes with it, or no
 test "a shipment that's voided as its certificate is withdrawn is freed, or stays outdated"
     with scenarios {
   with_shop(shop => {
-    Attached { plate_id, certificate_id } = shop.plate_with("H1", "MC-1", "North")
+    Attached { plate_id, certificate_id } = shop.certificate_of(shop.certified_plate("H1"))
     id = shop.ship([plate_id]).text_at("id")
     replies = simulate(only: [], () => tasks.map_index(2, i => {
       if i == 0 { shop.void_shipment(id) } else { shop.withdraw(plate_id, certificate_id) }

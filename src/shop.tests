@@ -89,14 +89,29 @@ pub fn Shop.certify(self, plate_id: Str, heat: Str, number: Str) -> Reply {
   @inspector.post("/plates/{plate_id}/certificates", certificate_json(heat, number))
 }
 
+// Registers a plate that comes with a certificate, and returns its id.
+pub fn Shop.certified_plate(
+  self,
+  heat: Str,
+  kg: Str = "10",
+  number: Str = "MC-1",
+  issuer: Str = "North",
+) -> Text {
+  certificate = certificate_json(heat, number, issuer)
+  body = "\{\"heat\":\"{heat}\",\"weight_kg\":{kg},\"certificate\":{certificate}}"
+  reply = @clerk.post("/plates", body)
+  expect reply.status() == 201
+  reply.text_at("id")
+}
+
 pub data Attached is json.Json { plate_id: Text, certificate_id: Text }
 
-// Registers a plate of 10 kg that comes with a certificate.
-pub fn Shop.plate_with(self, heat: Str, number: Str, issuer: Str) -> Attached {
-  certificate = certificate_json(heat, number, issuer)
-  plate =
-    @clerk.post("/plates", "\{\"heat\":\"{heat}\",\"weight_kg\":10,\"certificate\":{certificate}}")
-  Attached { plate_id: plate.text_at("id"), certificate_id: plate.text_at("certificates.0.id") }
+// Returns the plate's oldest certificate in force.
+pub fn Shop.certificate_of(self, plate_id: Str) -> Attached {
+  Attached {
+    plate_id,
+    certificate_id: @clerk.get("/plates/{plate_id}").text_at("certificates.0.id"),
+  }
 }
 
 // The ids of the pieces in a cut or a page.
@@ -145,13 +160,6 @@ pub fn label_json(label: Str, reason: Str = "typo") -> Text {
 
 pub fn Shop.correct_label(self, piece_id: Str, label: Str) -> Reply {
   @inspector.post("/pieces/{piece_id}/label", label_json(label))
-}
-
-// Returns the id of a new plate, which has the certificate MC-1.
-pub fn Shop.certified_plate(self, heat: Str, kg: Str) -> Text {
-  plate = @plate(heat, kg)
-  expect @certify(plate, heat, "MC-1").status() == 201
-  plate
 }
 
 pub fn shipment_json(piece_ids: List<Text>, customer: Str = "Acme", order: Str = "PO-7") -> Text {
