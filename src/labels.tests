@@ -1,6 +1,6 @@
 import tasks
 import server/scenarios { Reply, kill, start }
-import ./shop { Shop, ids_in, is_error, label_json, with_shop }
+import ./shop { Shop, ids_in, is_error, label_json, texts_in, with_shop }
 
 // Plate A was cut into the part a1, the remnant a2 and the scrap a3, and a2 into the part a4.
 data Steel { a: Text, a1: Text, a2: Text, a3: Text, a4: Text, cut_of_a: Text, cut_of_a2: Text }
@@ -27,12 +27,7 @@ fn set_up(shop: Shop) -> Steel {
 
 fn Shop.piece(self, id: Str) -> Reply { @clerk.get("/pieces/{id}") }
 
-// The label of each item of one of a reply's lists.
-fn labels_at(reply: Reply, list: Str, field: Str = "label") -> List<Text> {
-  List.filled_by(reply.int_at("{list}.size"), i => reply.text_at("{list}.{i}.{field}"))
-}
-
-fn former_labels(piece: Reply) -> List<Text> { labels_at(piece, "former_labels") }
+fn former_labels(piece: Reply) -> List<Text> { texts_in(piece, "former_labels", "label") }
 
 fn correct_a_typo(shop: Shop, steel: Steel) {
   Steel { a, a1, .. } = steel
@@ -45,10 +40,12 @@ fn correct_a_typo(shop: Shop, steel: Steel) {
   expect shown.text_at("former_labels.0.corrected.by") == "ines"
 
   for path in ["/pieces?heat=H1", "/plates/{a}/pieces"] {
-    expect labels_at(shop.clerk.get(path), "pieces") == ["S355 20mm", "BP-01", "R-1", "", "BP-2"]
+    expect texts_in(shop.clerk.get(path), "pieces", "label")
+      == ["S355 20mm", "BP-01", "R-1", "", "BP-2"]
   }
 
-  expect labels_at(shop.clerk.get("/cuts/{steel.cut_of_a}"), "pieces") == ["BP-01", "R-1", ""]
+  expect texts_in(shop.clerk.get("/cuts/{steel.cut_of_a}"), "pieces", "label")
+    == ["BP-01", "R-1", ""]
   plate = shop.clerk.get("/plates/{a}")
   expect plate.json_at("balance.parts_kg") == "980.000"
   expect plate.json_at("balance.scrap_kg") == "20.000"
@@ -58,7 +55,7 @@ fn correct_ancestors(shop: Shop, steel: Steel) {
   Steel { a, a2, a4, .. } = steel
   expect shop.correct_label(a2, "R-7").status() == 200
   expect shop.correct_label(a, "S355J2 20mm").status() == 200
-  expect labels_at(shop.clerk.get("/pieces/{a4}/trace"), "lineage", "piece.label")
+  expect texts_in(shop.clerk.get("/pieces/{a4}/trace"), "lineage", "piece.label")
     == ["S355J2 20mm", "R-7", "BP-2"]
   expect shop.clerk.get("/plates/{a}").text_at("label") == "S355J2 20mm"
   expect shop.piece(a4).json_at("former_labels") == "[]"
@@ -144,7 +141,7 @@ test "a package keeps the labels that it left with, and shipping again gives the
     _ = shop.certify(a, "H1", "MC-1")
     _ = shop.correct_label(a1, "")
     sent = shop.ship([a1, a4])
-    expect labels_at(sent, "plates.0.pieces") == ["", "BP-2"]
+    expect texts_in(sent, "plates.0.pieces", "label") == ["", "BP-2"]
 
     id = sent.text_at("id")
     for label in ["X", "Y"] {
@@ -159,7 +156,7 @@ test "a package keeps the labels that it left with, and shipping again gives the
     voided = shop.void_shipment(id)
     expect voided.json_at("plates") == sent.json_at("plates")
     _ = shop.correct_label(a4, "Z")
-    expect labels_at(shop.ship([a1, a4]), "plates.0.pieces") == ["Y", "Z"]
+    expect texts_in(shop.ship([a1, a4]), "plates.0.pieces", "label") == ["Y", "Z"]
 
     kill()
     start([])

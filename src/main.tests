@@ -5,8 +5,7 @@ import server/access_test { Customer }
 import server/request_search
 import server/scenarios { Reply, stored_rows }
 import ./shop {
-  Shop, all_pages, cut_json, hire, ids_in, new_person, shipment_json, signed_in, with_server,
-  with_shop,
+  Shop, cut_json, hire, ids_in, new_person, shipment_json, signed_in, with_server, with_shop,
 }
 
 fn cut_with_key(shop: Shop, plate_id: Str) -> Reply {
@@ -22,7 +21,7 @@ test "whatever fails, a cut is saved whole or not at all, and a retry doesn't re
     replies = simulate(() => tasks.map_index(2, i => cut_with_key(shop, plates[i])))
 
     for i, plate in plates {
-      saved = all_pages(shop.inspector, "/plates/{plate}/pieces?limit=9")
+      saved = shop.all_pages("/plates/{plate}/pieces?limit=9")
       is_cut = shop.inspector.get("/pieces/{plate}").text_at("status") == "cut"
       expect saved.size == if is_cut { 4 } else { 1 }
       if replies[i].end is :status(201) { expect saved == [plate] + ids_in(replies[i]) }
@@ -30,7 +29,7 @@ test "whatever fails, a cut is saved whole or not at all, and a retry doesn't re
       // An operator who got no reply can't tell if the cut was saved, and so sends it again.
       retry = cut_with_key(shop, plate)
       expect retry.status() == 201
-      expect all_pages(shop.inspector, "/plates/{plate}/pieces?limit=9") == [plate] + ids_in(retry)
+      expect shop.all_pages("/plates/{plate}/pieces?limit=9") == [plate] + ids_in(retry)
     }
   })
 }

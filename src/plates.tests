@@ -1,5 +1,5 @@
 import server/scenarios { anonymous, wait }
-import ./shop { all_pages, is_error, plate_json, why, with_shop }
+import ./shop { is_error, plate_json, why, with_shop }
 
 test "a clerk registers a plate, and anyone who is signed in sees it" with scenarios {
   with_shop(shop => {
@@ -32,7 +32,7 @@ test "a retry with the same key registers no second plate, for a day" with scena
     expect clerk.post("/plates", plate_json("H1", "10")).text_at("id") == first
     wait(2h)
     second = clerk.post("/plates", plate_json("H1", "10")).text_at("id")
-    expect all_pages(shop.inspector, "/pieces?heat=H1") == [first, second]
+    expect shop.all_pages("/pieces?heat=H1") == [first, second]
   })
 }
 
@@ -107,7 +107,7 @@ test "a corrected heat reaches every descendant, and the search" with scenarios 
     expect corrected.text_at("former_heats.0.heat") == "H1"
     expect corrected.text_at("former_heats.0.corrected.reason") == "a typo"
     expect shop.operator.get("/pieces/{part}").text_at("heat") == "H7"
-    expect all_pages(shop.inspector, "/pieces?heat=H7") == [plate, part]
-    expect all_pages(shop.inspector, "/pieces?heat=H1").is_empty()
+    expect shop.all_pages("/pieces?heat=H7") == [plate, part]
+    expect shop.all_pages("/pieces?heat=H1").is_empty()
   })
 }

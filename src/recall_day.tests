@@ -32,10 +32,10 @@ fn withdraw_each_copy(shop: Shop, steel: Steel) {
   )
   second = Attached { ..a, certificate_id: again.text_at("id") }
   expect shop.withdraw_for_copies(a) == [second, b, c]
-  expect shop.find_shipments("outdated=true") == [to_acme]
+  expect shop.all_pages("/shipments?outdated=true") == [to_acme]
   expect shop.withdraw_for_copies(second) == [b, c]
   expect shop.withdraw_for_copies(b) == [c]
-  expect shop.find_shipments("outdated=true") == [to_acme, to_brill]
+  expect shop.all_pages("/shipments?outdated=true") == [to_acme, to_brill]
   expect shop.withdraw_for_copies(c).is_empty()
   for kept in [e, f] { expect shop.certificate_of(kept.plate_id) == kept }
 }
@@ -46,7 +46,7 @@ fn correct_a_package(shop: Shop, steel: Steel) {
     expect is_error(shop.inspector.post("/shipments/{id}/void", body), 409, "no_certificate")
   }
 
-  expect shop.find_shipments("outdated=true") == [id, steel.to_brill]
+  expect shop.all_pages("/shipments?outdated=true") == [id, steel.to_brill]
   expect is_error(shop.cut(a, "part 10"), 409, "already_shipped")
 
   expect shop.certify(a, "H1", "MC-2").status() == 201
@@ -71,15 +71,15 @@ fn take_steel_back(shop: Shop, steel: Steel) {
 fn search_with_stray_spaces(shop: Shop, steel: Steel) {
   id = shop.ship([steel.e.plate_id], "Brill", "PO-2").text_at("id")
   for query in ["customer=Brill", "customer=%09Brill%C2%A0", "order=PO-2"] {
-    expect shop.find_shipments(query) == [steel.to_brill, id]
-    expect shop.find_shipments("{query}&limit=1") == [steel.to_brill, id]
+    expect shop.all_pages("/shipments?{query}") == [steel.to_brill, id]
+    expect shop.all_pages("/shipments?{query}&limit=1") == [steel.to_brill, id]
     page = shop.clerk.get("/shipments?{query}")
     expect page.text_at("shipments.0.customer") == "Brill "
     expect page.text_at("shipments.0.order") == " PO-2"
   }
 
   for query in ["customer=brill", "customer=Br%20ill"] {
-    expect shop.find_shipments(query).is_empty()
+    expect shop.all_pages("/shipments?{query}").is_empty()
   }
 
   expect shop.clerk.get("/shipments?customer=%20").status() == 400

@@ -1,6 +1,6 @@
 import tasks
 import server/scenarios
-import ./shop { ids_in, all_pages, with_shop }
+import ./shop { ids_in, with_shop }
 
 test "a search finds every piece of a heat and no other, whatever the page size" with scenarios {
   with_shop(shop => {
@@ -14,12 +14,11 @@ test "a search finds every piece of a heat and no other, whatever the page size"
 
     family = [first] + of_first + of_remnant
     for limit in 1..=9 {
-      expect all_pages(shop.inspector, "/pieces?heat=h1&limit={limit}")
-        == family + [second] + of_second
-      expect all_pages(shop.inspector, "/plates/{first}/pieces?limit={limit}") == family
+      expect shop.all_pages("/pieces?heat=h1&limit={limit}") == family + [second] + of_second
+      expect shop.all_pages("/plates/{first}/pieces?limit={limit}") == family
     }
 
-    expect all_pages(shop.inspector, "/pieces?heat=H10") == [other] + of_other
+    expect shop.all_pages("/pieces?heat=H10") == [other] + of_other
     expect shop.inspector.get("/pieces?heat=H").body == `{"pieces":[],"next":null}`
     expect shop.inspector.get("/pieces?heat=H10&limit=2").json_at("next") == "null"
   })
@@ -71,7 +70,7 @@ test "a search finds each piece once while others cut and void" with scenarios {
     existing = [first] + remnants + [second] + ids_in(mistake)
 
     lists = simulate(only: [], () => tasks.map_index(4, i => match i {
-      0 => all_pages(shop.inspector, "/pieces?heat=H1&limit=1")
+      0 => shop.all_pages("/pieces?heat=H1&limit=1")
       1 => ids_in(shop.void_cut(mistake.text_at("id")))
       else => ids_in(shop.cut(remnants[i - 2], if i == 2 { "part 5" } else { "part 4" }))
     }))

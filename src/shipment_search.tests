@@ -18,13 +18,13 @@ test "a search by heat goes by the heat that was shipped and the present one, an
     // This one is found through each of its plates, and is listed once.
     twice = shop.ship([shop.certified_plate("H1", "1"), shop.certified_plate("H1", "1")])
     for limit in 1..=3 {
-      expect shop.find_shipments("limit={limit}&heat=h1") == [sent[0], twice.text_at("id")]
-      expect shop.find_shipments("limit={limit}&heat=H3") == [sent[1]]
-      expect shop.find_shipments("limit={limit}&heat=H4") == sent
-      expect shop.find_shipments("limit={limit}&outdated=true") == sent
+      expect shop.all_pages("/shipments?limit={limit}&heat=h1") == [sent[0], twice.text_at("id")]
+      expect shop.all_pages("/shipments?limit={limit}&heat=H3") == [sent[1]]
+      expect shop.all_pages("/shipments?limit={limit}&heat=H4") == sent
+      expect shop.all_pages("/shipments?limit={limit}&outdated=true") == sent
     }
 
-    for heat in ["H0", "H2", "H"] { expect shop.find_shipments("heat={heat}").is_empty() }
+    for heat in ["H0", "H2", "H"] { expect shop.all_pages("/shipments?heat={heat}").is_empty() }
   })
 }
 
@@ -62,7 +62,7 @@ test "a search finds each shipment once while others ship, void and withdraw" wi
     other = shop.certified_plate("H1", "1")
 
     lists = simulate(only: [], () => tasks.map_index(4, i => match i {
-      0 => shop.find_shipments("heat=H1&limit=1")
+      0 => shop.all_pages("/shipments?heat=H1&limit=1")
       1 => [shop.ship([other]).text_at("id")]
       2 => [shop.take_back(existing[0]).text_at("id")]
       else => [shop.withdraw(plate, certificate).text_at("id")]
@@ -78,7 +78,7 @@ test "a stray space doesn't hide a customer or an order" with scenarios {
     for query in [
       "customer=Brill", "customer=%09Brill%C2%A0", "order=PO-2", "heat=H1&customer=Brill",
     ] {
-      expect shop.find_shipments(query) == [id]
+      expect shop.all_pages("/shipments?{query}") == [id]
     }
 
     found = shop.clerk.get("/shipments?customer=Brill")
@@ -117,10 +117,11 @@ test "a search finds the same customers and orders however they were typed" (sen
       to_customer =
         shipments.filter(it => it.1.customer.word == wanted.customer.word).map(it => it.0)
       on_order = shipments.filter(it => it.1.order.word == wanted.order.word).map(it => it.0)
-      expect shop.find_shipments("{customer}&limit=2") == to_customer
-      expect shop.find_shipments("{customer}&heat=H1") == to_customer
-      expect shop.find_shipments("{order}&limit=2") == on_order
-      expect shop.find_shipments("{customer}&{order}") == to_customer.filter(id => on_order.has(id))
+      expect shop.all_pages("/shipments?{customer}&limit=2") == to_customer
+      expect shop.all_pages("/shipments?{customer}&heat=H1") == to_customer
+      expect shop.all_pages("/shipments?{order}&limit=2") == on_order
+      expect shop.all_pages("/shipments?{customer}&{order}")
+        == to_customer.filter(id => on_order.has(id))
     }
   })
 }

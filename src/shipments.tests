@@ -111,7 +111,7 @@ test "a shipment that couldn't be sent again isn't voided, so its steel stays th
     _ = shop.withdraw(plate_id, certificate_id)
 
     expect is_error(shop.void_shipment(id), 409, "no_certificate")
-    expect shop.find_shipments("outdated=true") == [id]
+    expect shop.all_pages("/shipments?outdated=true") == [id]
     expect is_error(shop.cut(plate_id, "part 10"), 409, "already_shipped")
   })
 }
@@ -223,7 +223,7 @@ test "a shipment that's voided as its certificate is withdrawn is freed, or stay
       expect status == "uncut" and not replies[0].contains("withdrawn")
     } else {
       expect is_error(replies[0], 409, "no_certificate") and replies[0].text_at("field") == plate_id
-      expect status == "shipped" and shop.find_shipments("outdated=true") == [id]
+      expect status == "shipped" and shop.all_pages("/shipments?outdated=true") == [id]
     }
   })
 }

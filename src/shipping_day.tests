@@ -1,6 +1,6 @@
 // The first five cases of the ticket that added shipments, which run in order on one server.
 import server/scenarios { Reply, kill, start }
-import ./shop { Shop, ids_in, is_error, is_refused, shipment_json, with_shop }
+import ./shop { Shop, ids_in, is_error, is_refused, shipment_json, texts_in, with_shop }
 
 // Plate A has the parts a1 and a2, the remnant a3 and the scrap a4. Plate B has the part b1.
 data Steel { a: Text, cut_of_a: Text, a1: Text, a2: Text, a3: Text, a4: Text, b: Text, b1: Text }
@@ -15,20 +15,15 @@ fn set_up(shop: Shop) -> Steel {
 
 // Returns a package's plates as a text, such as "<plate> H1 MC-1 MC-3 <piece>; <plate> H2 …".
 fn contents(package: Reply) -> Text {
-  List
-    .filled_by(package.int_at("plates.size"), i => {
-      at = "plates.{i}"
-      numbers = List.filled_by(
-        package.int_at("{at}.certificates.size"),
-        j => package.text_at("{at}.certificates.{j}.number"),
-      )
-      ids = List.filled_by(
-        package.int_at("{at}.pieces.size"),
-        j => package.text_at("{at}.pieces.{j}.id"),
-      )
-      "{package.text_at("{at}.plate_id")} {package.text_at("{at}.heat")} {(numbers + ids).join(" ")}"
-    })
-    .join("; ")
+  plates = List.filled_by(package.int_at("plates.size"), i => {
+    at = "plates.{i}"
+    words = [package.text_at("{at}.plate_id"), package.text_at("{at}.heat")]
+      + texts_in(package, "{at}.certificates", "number")
+      + texts_in(package, "{at}.pieces", "id")
+    words.join(" ")
+  })
+
+  plates.join("; ")
 }
 
 fn refuse_shipments(shop: Shop, steel: Steel) {
@@ -39,7 +34,7 @@ fn refuse_shipments(shop: Shop, steel: Steel) {
   expect shop.ship([a1, a1]).status() == 400 and shop.ship([]).status() == 400
   expect is_error(shop.operator.post("/shipments", shipment_json([a1])), 403, "wrong_job")
   expect shop.clerk.get("/pieces/{a1}").text_at("status") == "uncut"
-  expect shop.find_shipments("").is_empty()
+  expect shop.all_pages("/shipments?").is_empty()
 }
 
 fn ship_parts(shop: Shop, steel: Steel) -> Text {
@@ -101,12 +96,15 @@ fn correct_afterward(shop: Shop, steel: Steel, s1: Text, s2: Text) {
   piece = shop.clerk.get("/pieces/{b1}")
   expect piece.text_at("heat") == "H9" and piece.int_at("certificates.size") == 0
 
-  for query in ["heat=h2", "heat=H9", "outdated=true"] { expect shop.find_shipments(query) == [s1] }
-  expect shop.find_shipments("heat=H1") == [s1, s2]
+  for query in ["heat=h2", "heat=H9", "outdated=true"] {
+    expect shop.all_pages("/shipments?{query}") == [s1]
+  }
+
+  expect shop.all_pages("/shipments?heat=H1") == [s1, s2]
   expect shop.clerk.get("/shipments?heat=H1&limit=1").text_at("next") == s1
-  expect shop.find_shipments("heat=H1&limit=1") == [s1, s2]
-  expect shop.find_shipments("heat=H1&customer=Brill") == [s2]
-  expect shop.find_shipments("order=po-7").is_empty()
+  expect shop.all_pages("/shipments?heat=H1&limit=1") == [s1, s2]
+  expect shop.all_pages("/shipments?heat=H1&customer=Brill") == [s2]
+  expect shop.all_pages("/shipments?order=po-7").is_empty()
 }
 
 fn ship_again(shop: Shop, steel: Steel, s1: Text) -> Text {
@@ -117,8 +115,9 @@ fn ship_again(shop: Shop, steel: Steel, s1: Text) -> Text {
   expect contents(sent) == "{b} H9 MC-4 {b1}; {a} H1 MC-1 MC-3 {a2} {a1}"
 
   s3 = sent.text_at("id")
-  expect shop.find_shipments("outdated=true").is_empty()
-  expect shop.find_shipments("heat=H2") == [s1] and shop.find_shipments("heat=H9") == [s1, s3]
+  expect shop.all_pages("/shipments?outdated=true").is_empty()
+  expect shop.all_pages("/shipments?heat=H2") == [s1]
+    and shop.all_pages("/shipments?heat=H9") == [s1, s3]
   s3
 }
 

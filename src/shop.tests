@@ -114,17 +114,21 @@ pub fn Shop.certificate_of(self, plate_id: Str) -> Attached {
   }
 }
 
-// The ids of the pieces in a cut or a page.
-pub fn ids_in(reply: Reply) -> List<Text> {
-  List.filled_by(reply.int_at("pieces.size"), i => reply.text_at("pieces.{i}.id"))
+// Returns one field of each item in one of a reply's lists.
+pub fn texts_in(reply: Reply, list: Str, field: Str) -> List<Text> {
+  List.filled_by(reply.int_at("{list}.size"), i => reply.text_at("{list}.{i}.{field}"))
 }
 
-// Follows a list's cursors to its end, and returns the ids. The path must have a query.
-pub fn all_pages(client: TestClient, path: Str) -> List<Text> {
-  var page = client.get(path), ids = ids_in(page)
+// The ids of the pieces in a cut or a page.
+pub fn ids_in(reply: Reply) -> List<Text> { texts_in(reply, "pieces", "id") }
+
+// Follows a list of pieces or shipments to its end, and returns the ids. The path must have a "?".
+pub fn Shop.all_pages(self, path: Str) -> List<Text> {
+  list = if path.starts_with("/shipments") { "shipments" } else { "pieces" }
+  var page = @operator.get(path), ids = texts_in(page, list, "id")
   while page.json_at("next") != "null" {
-    page = client.get("{path}&after={page.text_at("next")}")
-    ids.append(ids_in(page))
+    page = @operator.get("{path}&after={page.text_at("next")}")
+    ids.append(texts_in(page, list, "id"))
   }
 
   ids
@@ -180,17 +184,6 @@ pub fn Shop.void_shipment(self, id: Str) -> Reply { @inspector.post("/shipments/
 pub const came_back = `{"reason":"it came back","back_in_stock":true}`
 
 pub fn Shop.take_back(self, id: Str) -> Reply { @inspector.post("/shipments/{id}/void", came_back) }
-
-// Follows the list of shipments to its end, and returns the ids.
-pub fn Shop.find_shipments(self, query: Str) -> List<Text> {
-  var ids = List<Text>(), after = ""
-  loop {
-    page = @operator.get("/shipments?{query}&after={after}")
-    ids.append(List.filled_by(page.int_at("shipments.size"), i => page.text_at("shipments.{i}.id")))
-    if page.json_at("next") == "null" { return ids }
-    after = page.text_at("next")
-  }
-}
 
 // Every character that counts as blank. The last five have no width, and aren't Unicode's spaces.
 pub const white_space =
