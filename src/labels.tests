@@ -115,7 +115,7 @@ fn retry_a_correction(shop: Shop, a2: Text) {
   expect former_labels(shop.piece(a2)) == ["R-1", "R-7"]
 }
 
-// The six cases of the ticket that added this route, which run in order on one server.
+// Each step starts from the labels that the one before it left.
 test "labels are corrected, cleared, refused and kept" with scenarios {
   with_shop(shop => {
     steel = set_up(shop)

@@ -24,7 +24,7 @@ test "a shipment is outdated only by a certificate that went with it, and only u
   })
 }
 
-// The ticket's case 7 begins this way, and test/largest.py has its 5,000 parts.
+// test/largest.py sends the largest package, which has 5,000 parts as well.
 test "a package has at most 200 certificates" with scenarios {
   set_time_limit(2m)
   with_shop(shop => {

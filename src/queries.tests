@@ -1,13 +1,25 @@
-import server/scenarios { anonymous }
+import server/scenarios { TestClient, anonymous }
 import ./shop { is_error, with_shop }
 
 test "a misspelled filter is refused, and doesn't list everything" with scenarios {
   with_shop(shop => {
-    for (path, name) in [("/shipments?Heat=H1", "Heat"), ("/pieces?heat=H1&kind=remnant", "kind")] {
-      reply = shop.inspector.get(path)
+    plate = shop.certified_plate("H2")
+    shipment = shop.ship([plate]).text_at("id")
+    _ = shop.ship([shop.certified_plate("H1")])
+    mistakes: List<(TestClient, Text, Text)> = [
+      (shop.inspector, "/shipments?Heat=H1", "Heat"),
+      (shop.admin, "/shipments?heat=H1&outdate", "outdate"),
+      (shop.inspector, "/pieces?heat=H1&kind=remnant", "kind"),
+      (shop.admin, "/plates/{plate}/pieces?heat=H1", "heat"),
+      (shop.admin, "/people?job=clerk", "job"),
+    ]
+    for (client, path, name) in mistakes {
+      reply = client.get(path)
       expect is_error(reply, 400, "unknown_name") and reply.text_at("field") == name
       expect anonymous().get(path).status() == 401
     }
+
+    expect shop.all_pages("/shipments?heat=H2&limit=5&") == [shipment]
   })
 }
 
@@ -54,5 +66,7 @@ test "other routes ignore their queries" with scenarios {
     for path in ["/healthz", "/plates/{plate}", "/pieces/{plate}", "/pieces/{plate}/trace"] {
       expect shop.clerk.get("{path}?x=1").status() == 200
     }
+
+    expect anonymous().get("/healthz?x=1").status() == 200
   })
 }

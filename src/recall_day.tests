@@ -1,6 +1,6 @@
-// The first five cases of the ticket on faults in a recall, which run in order on one server. Its
-// sixth is in certificates.tests, and its seventh in old_records.tests.
-import server/scenarios { anonymous }
+// One story of a recall, in order on one server: a bad certificate is withdrawn from each plate,
+// one customer gets a corrected package, and the other sends the steel back.
+import server/scenarios
 import ./shop { Attached, Shop, came_back, certificate_json, is_error, why, with_shop }
 
 // The plates that aren't void, with their first certificates, and the ids of two shipments.
@@ -85,25 +85,6 @@ fn search_with_stray_spaces(shop: Shop, steel: Steel) {
   expect shop.clerk.get("/shipments?customer=%20").status() == 400
 }
 
-fn misspell_filters(shop: Shop, steel: Steel) {
-  mistakes: List<(Text, Text)> = [
-    ("/shipments?Heat=H1", "Heat"),
-    ("/shipments?heat=H1&outdate", "outdate"),
-    ("/pieces?heat=H1&kind=remnant", "kind"),
-    ("/plates/{steel.a.plate_id}/pieces?heat=H1", "heat"),
-    ("/people?job=clerk", "job"),
-  ]
-  for (path, name) in mistakes {
-    reply = shop.admin.get(path)
-    expect is_error(reply, 400, "unknown_name") and reply.text_at("field") == name
-    expect anonymous().get(path).status() == 401
-  }
-
-  page = shop.clerk.get("/shipments?heat=H2&limit=5&")
-  expect page.int_at("shipments.size") == 1 and page.text_at("shipments.0.id") == steel.to_brill
-  expect anonymous().get("/healthz?x=1").status() == 200
-}
-
 test "a certificate is recalled, one package is corrected, and the other comes back"
     with scenarios {
   with_shop(shop => {
@@ -112,6 +93,5 @@ test "a certificate is recalled, one package is corrected, and the other comes b
     correct_a_package(shop, steel)
     take_steel_back(shop, steel)
     search_with_stray_spaces(shop, steel)
-    misspell_filters(shop, steel)
   })
 }

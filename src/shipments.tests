@@ -148,7 +148,6 @@ test "back_in_stock has to be true or false, and only a shipment's void takes it
   })
 }
 
-// The ticket's case 6.
 test "when a plate is shipped and cut together, only one request succeeds" with scenarios {
   set_time_limit(2m)
   with_shop(shop => {

@@ -1,4 +1,5 @@
-// The first five cases of the ticket that added shipments, which run in order on one server.
+// One story of shipping, in order on one server: pieces are refused, shipped, returned, corrected
+// and shipped again.
 import server/scenarios { Reply, kill, start }
 import ./shop { Shop, ids_in, is_error, is_refused, shipment_json, texts_in, with_shop }
 
