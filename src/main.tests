@@ -41,7 +41,8 @@ fn ship_with_key(shop: Shop, piece_ids: List<Text>) -> Reply {
 test "whatever fails, all of a shipment is saved or none, and a retry doesn't repeat it"
     with scenarios {
   with_shop(shop => {
-    plates = [shop.certified_plate("H1", "10"), shop.certified_plate("H2", "10")]
+    plates = [shop.plate("H1", "10"), shop.plate("H2", "10")]
+    for i, heat in ["H1", "H2"] { expect shop.certify(plates[i], heat, "MC-1").status() == 201 }
     reply = simulate(() => ship_with_key(shop, plates))
 
     statuses = plates.map(plate => shop.clerk.get("/pieces/{plate}").text_at("status"))
