@@ -1,13 +1,11 @@
 #!/usr/bin/env python3
 """Sends the built server the largest requests that it allows and a race between real
 connections, and then kills it to check that the records are on the disk."""
-import http.client
 import json
-import os
-import subprocess
-import time
 from concurrent.futures import ThreadPoolExecutor
 from urllib.parse import quote
+
+from server import WITH_ADMIN, call, ok, register, running, sign_in_as
 
 MAX_PIECES = 5000
 MAX_CERTIFICATES = 200
@@ -16,42 +14,6 @@ DEPTH = 2000
 CORRECTIONS = 500
 # JSON takes six bytes for each of these, in a request or a reply, and no text takes more.
 LONGEST_TEXT = "\x01" * 200
-ADMIN = {"name": "admin", "password": "a long admin password"}
-
-
-def start():
-    env = dict(os.environ, ADMIN_NAME=ADMIN["name"], ADMIN_PASSWORD=ADMIN["password"])
-    server = subprocess.Popen([os.environ["PROGRAM"]], env=env, stdout=subprocess.PIPE)
-    assert server.stdout.readline(), "the server didn't start"
-    return server
-
-
-def call(token, method, path, body=None):
-    """A body that's a string is sent as it is."""
-    connection = http.client.HTTPConnection("127.0.0.1", int(os.environ["PORT"]), timeout=60)
-    headers = {"content-type": "application/json"}
-    if token:
-        headers["authorization"] = f"Bearer {token}"
-    if isinstance(body, dict):
-        body = json.dumps(body, indent=4)
-    connection.request(method, path, body, headers)
-    response = connection.getresponse()
-    content = response.read()
-    connection.close()
-    return response.status, json.loads(content) if content else None
-
-
-def ok(token, method, path, body=None):
-    began = time.monotonic()
-    status, reply = call(token, method, path, body)
-    assert 200 <= status < 300, (method, path, status, reply)
-    if (took := time.monotonic() - began) > 0.1:
-        print(f"{method} {path} took {took:.2f} s")
-    return reply
-
-
-def register(token, heat, kg):
-    return ok(token, "POST", "/plates", {"heat": heat, "weight_kg": kg})["id"]
 
 
 def count_of_heat(token, heat):
@@ -217,11 +179,8 @@ def race(token):
             assert sorted(statuses) == [201] + [409] * 15
 
 
-server = start()
-try:
-    admin = ok(None, "POST", "/login", ADMIN)
-    token = admin["token"]
-    ok(token, "PUT", f"/people/{admin['id']}/jobs", {"jobs": ["clerk", "operator", "inspector"]})
+with running(then_crash=True, **WITH_ADMIN):
+    token = sign_in_as("clerk", "operator", "inspector")
     largest_cut(token)
     largest_plate(token)
     remnant = deepest_remnant(token)
@@ -231,9 +190,7 @@ try:
     relabeled = most_corrected_labels(token)
     shipping_race(token)
 
-    server.kill()
-    server.wait()
-    server = start()
+with running(**WITH_ADMIN):
     trace = ok(token, "GET", f"/pieces/{remnant}/trace")
     assert len(trace["lineage"]) == DEPTH + 1 and len(trace["certificates"]) == MAX_CERTIFICATES
     assert count_of_heat(token, "WIDE") == 1 + 2 * MAX_PIECES
@@ -243,8 +200,3 @@ try:
     assert ok(token, "GET", f"/shipments/{relabeled['id']}") == relabeled
     assert len(ok(token, "GET", "/shipments?heat=LOAD&outdated=false")["shipments"]) == 2
     largest_recall(token, package)
-
-    server.terminate()
-    assert server.wait(20) == 0, "the server didn't stop cleanly"
-finally:
-    server.kill()
