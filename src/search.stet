@@ -6,6 +6,7 @@ import error
 import json { Json }
 import server/http { Request, SignedIn }
 import server/verbs { Verbs }
+import ./pages { PageSize, Paging, is_past }
 import ./queries
 import ./records { Heat, TypedHeat, heat_of }
 import ./replies { PieceReply }
@@ -16,8 +17,6 @@ pub fn add_routes(edit router: http.Router<Text>) {
   router.read("GET /plates/:id/pieces", by_plate)
 }
 
-pub type PageSize = Int where 1 <= it <= 1_000
-pub data Paging is http.Query { after: Text? = none, limit: PageSize = 200 }
 data Search is http.Query { heat: TypedHeat }
 
 data Page { pieces: List<PieceReply>, next: Text? }

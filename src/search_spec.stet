@@ -29,10 +29,6 @@ spec fn precedes(first_id: Text, second_id: Text, state: State) -> Bool {
       or (first.plate_id == second.plate_id and first_id < second_id))
 }
 
-pub spec fn is_past(id: Text, after: Text?) -> Bool {
-  if after is some(last) { last < id } else { true }
-}
-
 // Whether a client who holds this cursor has still to be given the piece.
 spec fn is_due(id: Text, listing: Listing, state: State, after: Text?) -> Bool {
   is_in(id, listing, state) and if after is some(last) { precedes(last, id, state) } else { true }

@@ -7,9 +7,9 @@ import server/http { Request, SignedIn }
 import server/store
 import server/verbs { Verbs }
 import ./packages { Summary }
+import ./pages { Paging, is_past }
 import ./queries
 import ./records { Heat, Line, Shipment, TypedHeat, heat_of, trimmed }
-import ./search { Paging, is_past }
 import ./state { database, ShipmentIndexes, State }
 
 pub fn add_routes(edit router: http.Router<Text>) { router.read("GET /shipments", list) }
