@@ -7,7 +7,7 @@ import json { Json }
 import server/http { Request, SignedIn }
 import server/verbs { Verbs }
 import ./pages { PageSize, Paging, is_past }
-import ./queries
+import ./queries { names_in }
 import ./records { Heat, TypedHeat, heat_of }
 import ./replies { PieceReply }
 import ./state { database, State }
@@ -25,7 +25,7 @@ Page is Json { writes_null = true }
 fn by_heat(_: SignedIn<Text>, request: Request, search: Search, paging: Paging) -> Page {
   claim before heat_page(_, heat, asked) { heat == search.heat.upper_ascii() and asked == paging }
 
-  queries.check_names(request, ["heat", "after", "limit"])
+  queries.check_names(request, names_in<Search> + names_in<Paging>)
   database.read(request, state => heat_page(state, heat_of(search.heat), paging))
 }
 
@@ -72,7 +72,7 @@ fn has_had_heat(state: State, plate_id: Str, heat: Heat) -> Bool {
 fn by_plate(_: SignedIn<Text>, request: Request, id: Str, paging: Paging) -> Page {
   claim before plate_page(_, plate_id, asked) { plate_id == id and asked == paging }
 
-  queries.check_names(request, ["after", "limit"])
+  queries.check_names(request, names_in<Paging>)
   database.read(request, state => plate_page(state, id, paging))
 }
 

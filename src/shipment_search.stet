@@ -8,7 +8,7 @@ import server/store
 import server/verbs { Verbs }
 import ./packages { Summary }
 import ./pages { Paging, is_past }
-import ./queries
+import ./queries { names_in }
 import ./records { Heat, Line, Shipment, TypedHeat, heat_of, trimmed }
 import ./state { database, ShipmentIndexes, State }
 
@@ -37,7 +37,7 @@ Page is Json { writes_null = true }
 fn list(_: SignedIn<Text>, request: Request, filters: Filters, paging: Paging) -> Page {
   claim before page_of(_, wanted, asked) { wanted == filters and asked == paging }
 
-  queries.check_names(request, ["heat", "customer", "order", "outdated", "after", "limit"])
+  queries.check_names(request, names_in<Filters> + names_in<Paging>)
   database.read(request, state => page_of(state, filters, paging))
 }
 
