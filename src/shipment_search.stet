@@ -1,16 +1,15 @@
 // Listing shipments a page at a time. They're oldest first, which is the order of their ids.
-part shipment_search_spec
+part shipment_candidates, shipment_search_spec
 
 import error
 import json { Json }
 import server/http { Request, SignedIn }
-import server/store
 import server/verbs { Verbs }
 import ./packages { Summary }
 import ./pages { Paging, is_past }
 import ./queries { names_in }
 import ./records { Heat, Line, Shipment, TypedHeat, heat_of, trimmed }
-import ./state { database, ShipmentIndexes, State }
+import ./state { database, State }
 
 pub fn add_routes(edit router: http.Router<Text>) { router.read("GET /shipments", list) }
 
@@ -115,149 +114,4 @@ fn matches(state: State, shipment: Shipment, filters: Filters) -> Bool {
 
 fn has_heat(state: State, shipment: Shipment, heat: Heat) -> Bool {
   shipment.plates.any(plate => plate.heat == heat or state.plates.get(plate.plate_id)?.heat == heat)
-}
-
-// Returns the ids past the cursor that may match, in order. It asks an index where there is one, so
-// that a search doesn't read every shipment.
-fn candidates(state: State, filters: Filters, after: Text?) -> List<Text> {
-  claim rises(result)
-  claim every id in result { is_past(id, after) }
-  claim every id: Text {
-    if is_due(id, state, filters, after) { result.has(id) }
-  }
-
-  if filters.order is some(order) { return ids_on_order(state, order.line, after) }
-
-  if filters.heat is some(heat) { return in_order(ids_of_heat(state, heat_of(heat), after)) }
-  if filters.customer is some(customer) { return ids_sent_to(state, customer.line, after) }
-
-  if filters.outdated == "true" { return in_order(ids_with_withdrawals(state, after)) }
-
-  state.shipments.all().after(after).keys()
-}
-
-fn ids_on_order(state: State, order: Text, after: Text?) -> List<Text> {
-  claim rises(result)
-  claim every id in result { is_past(id, after) }
-  claim every id: Text {
-    if state.shipments.row(id) is some(shipment)
-        and is_past(id, after)
-        and trimmed(shipment.order) == order {
-      result.has(id)
-    }
-  }
-
-  ids_with(state, it => it.order, order, after)
-}
-
-fn ids_sent_to(state: State, customer: Text, after: Text?) -> List<Text> {
-  claim rises(result)
-  claim every id in result { is_past(id, after) }
-  claim every id: Text {
-    if state.shipments.row(id) is some(shipment)
-        and is_past(id, after)
-        and trimmed(shipment.customer) == customer {
-      result.has(id)
-    }
-  }
-
-  ids_with(state, it => it.customer, customer, after)
-}
-
-fn ids_of_heat(state: State, heat: Heat, after: Text?) -> List<Text> {
-  claim every id in result { is_past(id, after) }
-  claim every id: Text {
-    if state.shipments.row(id) is some(shipment)
-        and is_past(id, after)
-        and is_of_heat(state, shipment, heat) {
-      result.has(id)
-    }
-  }
-
-  plate_ids = state.plates.all_with_key(it => it.heat, heat).keys()
-  ids_sent_as(state, heat, after) + ids_with_plates(state, plate_ids, after)
-}
-
-fn ids_sent_as(state: State, heat: Text, after: Text?) -> List<Text> {
-  claim every id in result { is_past(id, after) }
-  claim every id: Text {
-    if state.shipments.row(id) is some(shipment)
-        and is_past(id, after)
-        and shipment.plates.any(plate => plate.heat == heat) {
-      result.has(id)
-    }
-  }
-
-  ids_with(state, it => it.heat, heat, after)
-}
-
-// Returns the shipments that have steel from a plate with a withdrawn certificate.
-fn ids_with_withdrawals(state: State, after: Text?) -> List<Text> {
-  claim every id in result { is_past(id, after) }
-  claim every id: Text {
-    if state.shipments.row(id) is some(shipment)
-        and is_past(id, after)
-        and packages.needs_a_call(state, shipment) {
-      result.has(id)
-    }
-  }
-
-  plate_ids = in_order(state.certificates.all_by(it => it.withdrawn).keys().map(key => key.0))
-  prove every plate_id: Text, id: Text {
-    if state.certificates.row((plate_id, id)) is some(stored) and stored.withdrawn is not none {
-      plate_ids.has(plate_id)
-    }
-  }
-
-  ids_with_plates(state, plate_ids, after)
-}
-
-// Returns the ids past the cursor that an index has under this key, in order.
-inline fn ids_with(
-  state: State,
-  index: pure fn(ShipmentIndexes) -> store.Index<Text>,
-  key: Text,
-  after: Text?,
-) -> List<Text> {
-  claim every id in result { is_past(id, after) }
-
-  walk = state.shipments.all_with_key(index, key).after(after)
-  prove every id: Text {
-    if walk.plan.rows.get(id) is not none { is_past(id, after) }
-  }
-
-  walk.keys()
-}
-
-fn ids_with_plates(state: State, plate_ids: [Text], after: Text?) -> List<Text> {
-  claim every id in result { is_past(id, after) }
-  claim every id: Text {
-    if state.shipments.row(id) is some(shipment)
-        and is_past(id, after)
-        and shipment.plates.any(plate => plate_ids.has(plate.plate_id)) {
-      result.has(id)
-    }
-  }
-
-  var ids = List<Text>()
-  for plate_id in plate_ids { ids.append(ids_with_plate(state, plate_id, after)) }
-
-  ids
-}
-
-fn ids_with_plate(state: State, plate_id: Text, after: Text?) -> List<Text> {
-  claim every id in result { is_past(id, after) }
-  claim every id: Text {
-    if has_plate(state, id, plate_id) and is_past(id, after) { result.has(id) }
-  }
-
-  ids_with(state, it => it.plate_id, plate_id, after)
-}
-
-// Sorts the ids, and drops repeats.
-fn in_order(ids: [Text]) -> List<Text> {
-  claim rises(result)
-  claim every id: Text { result.has(id) == ids.has(id) }
-
-  Set.of(ids).into_list().sorted()
 }

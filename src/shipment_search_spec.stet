@@ -1,9 +1,13 @@
 // What a page of shipments has to hold.
 part of shipment_search
 
-spec fn has_plate(state: State, id: Text, plate_id: Text) -> Bool {
-  state.shipments.row(id) is some(shipment)
-    and shipment.plates.any(plate => plate.plate_id == plate_id)
+spec fn has_key(state: State, id: Text, key: IndexKey) -> Bool {
+  state.shipments.row(id) is some(shipment) and match key {
+    :order(order) => trimmed(shipment.order) == order
+    :customer(customer) => trimmed(shipment.customer) == customer
+    :heat_as_shipped(heat) => shipment.plates.any(plate => plate.heat == heat)
+    :plate(plate_id) => shipment.plates.any(plate => plate.plate_id == plate_id)
+  }
 }
 
 spec fn is_of_heat(state: State, shipment: Shipment, heat: Text) -> Bool {
