@@ -26,12 +26,6 @@ pub fn State.former_labels_of(self, piece_id: Str) -> List<FormerLabel> {
   @former_labels.get(piece_id) else []
 }
 
-// The label that one of a shipment's pieces went with. `piece` is the row of `id`.
-pub fn State.label_as_shipped(self, shipment: Shipment, id: Str, piece: Piece) -> Label {
-  if shipment.corrected_labels.get(id) is some(label) { return label }
-  @former_labels.read(id, labels => labels.first()?.label else piece.label) else piece.label
-}
-
 pub fn State.has_certificate_in_force(self, plate_id: Str) -> Bool {
   // Routes and a rule both call this, so only this claim would notice a mistake in it.
   claim result == @is_certified(plate_id)

@@ -5,6 +5,7 @@ import json { Json }
 import ./certificates { CertificateReply }
 import ./records { Kg, Kind, Piece, Shipment, ShippedPlate }
 import ./replies { CorrectionReply, StampReply }
+import ./shipped_labels { label_as_shipped }
 import ./state { State }
 
 // A package without its plates.
@@ -88,7 +89,7 @@ spec fn PackedPlate.shows(self, sent: ShippedPlate, shipment: Shipment, state: S
         and state.pieces.row(shown.id) is some(stored)
         and stored.plate_id == @plate_id
         and shown.kind == stored.kind
-        and shown.label == state.label_as_shipped(shipment, shown.id, stored)
+        and shown.label == label_as_shipped(state, shipment, shown.id, stored)
         and shown.weight_kg == stored.weight
     })
     and every id in shipment.piece_ids {
@@ -141,7 +142,7 @@ fn packed_plate(
       .map(((id, piece)) => PackedPiece {
         id,
         kind: piece.kind,
-        label: state.label_as_shipped(shipment, id, piece),
+        label: label_as_shipped(state, shipment, id, piece),
         weight_kg: piece.weight,
       }),
   }

@@ -112,7 +112,6 @@ pub data Shipment {
   shipped: Stamp,
   voided: Correction? = none,
 
-  // The labels that had been corrected before it left, by piece. The other pieces went with their
-  // first ones, as did all that were shipped before labels could be corrected.
+  // By piece. It has only some of the labels, so read it through shipped_labels.stet.
   corrected_labels: Map<Text, Label> = Map(),
 }

@@ -6,8 +6,9 @@ import server/saved_state { Tx }
 import server/verbs { Verbs }
 import ./access
 import ./packages { Package }
-import ./records { Correction, Label, Line, Piece, Shipment, ShippedPlate }
+import ./records { Correction, Line, Piece, Shipment, ShippedPlate }
 import ./refusals
+import ./shipped_labels { corrected_labels_of }
 import ./state { database, State }
 
 pub fn add_routes(edit router: http.Router<Text>) {
@@ -81,19 +82,6 @@ fn plates_of(state: State, piece_ids: [Text]) -> List<ShippedPlate> {
     heat: state.plate(plate_id).heat,
     certificate_ids: state.certificate_ids_in_force(plate_id),
   })
-}
-
-// Returns the present label of each of these pieces that has had another.
-fn corrected_labels_of(state: State, piece_ids: [Text]) -> Map<Text, Label> {
-  claim every id in piece_ids {
-    if state.former_labels.has(id) {
-      result.get(id) == state.pieces.row(id)?.label
-    } else {
-      result.get(id) is none
-    }
-  }
-
-  Map.of(piece_ids.filter(id => state.former_labels.has(id)), id => (id, state.piece(id).label))
 }
 
 // Returns the new shipment's id.

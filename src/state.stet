@@ -13,8 +13,9 @@ import error
 import server/saved_state { Tx }
 import server/store
 import ./records {
-  Certificate, Correction, Cut, FormerLabel, Label, Piece, Plate, Shipment, Stamp, trimmed,
+  Certificate, Correction, Cut, FormerLabel, Piece, Plate, Shipment, Stamp, trimmed,
 }
+import ./shipped_labels { label_as_shipped }
 
 // The sign-in library's lowest role for someone who manages accounts. It allows no work on steel.
 pub const admin_role = 1

@@ -571,7 +571,7 @@ test "a piece ships with the label that it has, which later corrections leave on
 
   for label in ["B", "C"] {
     for id in sent.piece_ids { correct_label(edit before, id, label) }
-    expect sent.piece_ids.map(id => before.label_as_shipped(sent, id, before.piece(id)))
+    expect sent.piece_ids.map(id => label_as_shipped(before, sent, id, before.piece(id)))
       == ["A", ""]
   }
 }

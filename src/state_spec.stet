@@ -104,7 +104,8 @@ spec fn State.keeps_shipped_labels_of(self, earlier: State) -> Bool {
   every shipment_id: Text, id: Text {
     if @shipments.row(shipment_id) is some(shipment) and earlier.pieces.row(id) is some(was) {
       @pieces.row(id) is some(piece)
-        and @label_as_shipped(shipment, id, piece) == earlier.label_as_shipped(shipment, id, was)
+        and label_as_shipped(self, shipment, id, piece)
+          == label_as_shipped(earlier, shipment, id, was)
     }
   }
 }

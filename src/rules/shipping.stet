@@ -20,7 +20,7 @@ fn check_shipping(before: State, after: State, edit tx: Tx) {
       (none, some(shipment)) = (old_shipment, new_shipment) else return true
       shipment.piece_ids.all(id => {
         before.pieces.get(id) is some(piece)
-          and before.label_as_shipped(shipment, id, piece) == piece.label
+          and label_as_shipped(before, shipment, id, piece) == piece.label
       })
     }),
   )
