@@ -6,7 +6,9 @@ import server/saved_state { Tx }
 import server/verbs { Verbs }
 import ./access { Why }
 import ./certificates { CertificateReply, NewCertificate }
-import ./records { FormerHeat, Kg, Label, Line, Piece, Plate, TypedHeat, Weight, heat_of }
+import ./records {
+  Correction, FormerHeat, Heat, Kg, Label, Line, Piece, Plate, TypedHeat, Weight, heat_of,
+}
 import ./replies { CorrectionReply, StampReply }
 import ./state { database, State }
 
@@ -14,7 +16,7 @@ pub fn add_routes(edit router: http.Router<Text>) {
   router.with(certificates.room_for_one, group => group.write("POST /plates", register))
   router.read("GET /plates/:id", show)
   router.write("POST /plates/:id/void", void)
-  router.write("POST /plates/:id/heat", correct_heat)
+  router.write("POST /plates/:id/heat", correct)
 }
 
 data NewPlate is Json {
@@ -72,50 +74,58 @@ fn add_plate(edit state: State, edit tx: Tx, new: NewPlate) -> Text {
 fn void(caller: SignedIn<Text>, request: Request, id: Str, why: Why) -> Response {
   database.write(request, caller, (state, tx) => {
     voided = access.correction(state, tx, why.reason)
-    plate = state.plate_in_force(id)
-    whole = state.piece(id)
-    if whole.made_by is not none or whole.weight != plate.weight {
-      panic("a plate's own piece is the whole plate")
-    }
-
-    if whole.status is :shipped(_) {
-      fail error.conflict("this plate has been shipped", code: "already_shipped")
-    }
-
-    if whole.status is not :uncut {
-      fail error.conflict("this plate has been cut, so void that cut first", code: "has_later_cuts")
-    }
-
-    state.plates.put(id, Plate { ..plate, voided })
-    state.pieces.put(id, Piece { ..whole, status: :voided })
+    void_plate(edit state, id, voided)
     http.json_of(200, plate_reply(state, id))
   })
 }
 
+// Voids the plate, and the piece that is the whole of it.
+fn void_plate(edit state: State, id: Str, voided: Correction) {
+  plate = state.plate_in_force(id)
+  whole = state.piece(id)
+  if whole.made_by is not none or whole.weight != plate.weight {
+    panic("a plate's own piece is the whole plate")
+  }
+
+  if whole.status is :shipped(_) {
+    fail error.conflict("this plate has been shipped", code: "already_shipped")
+  }
+
+  if whole.status is not :uncut {
+    fail error.conflict("this plate has been cut, so void that cut first", code: "has_later_cuts")
+  }
+
+  state.plates.put(id, Plate { ..plate, voided })
+  state.pieces.put(id, Piece { ..whole, status: :voided })
+}
+
 data NewHeat is Json { heat: TypedHeat, reason: Line }
 
-// Pieces read their heat from the plate, so this corrects all of its descendants at once.
-fn correct_heat(caller: SignedIn<Text>, request: Request, id: Str, new: NewHeat) -> Response {
+fn correct(caller: SignedIn<Text>, request: Request, id: Str, new: NewHeat) -> Response {
   database.write(request, caller, (state, tx) => {
     corrected = access.correction(state, tx, new.reason)
-    var plate = state.plate_in_force(id)
-    heat = heat_of(new.heat)
-    if heat == plate.heat {
-      fail error.conflict("the plate already has that heat", code: "same_heat")
-    }
-
-    if state.has_certificate_in_force(id) {
-      fail error.conflict(
-        "withdraw the certificates for its present heat first",
-        code: "has_certificates",
-      )
-    }
-
-    plate.former_heats.push(FormerHeat { heat: plate.heat, corrected })
-    plate.heat = heat
-    state.plates.put(id, plate)
+    correct_heat(edit state, id, heat_of(new.heat), corrected)
     http.json_of(200, plate_reply(state, id))
   })
+}
+
+// Pieces read their heat from the plate, so this corrects all of its descendants at once.
+fn correct_heat(edit state: State, id: Str, heat: Heat, corrected: Correction) {
+  var plate = state.plate_in_force(id)
+  if heat == plate.heat {
+    fail error.conflict("the plate already has that heat", code: "same_heat")
+  }
+
+  if state.has_certificate_in_force(id) {
+    fail error.conflict(
+      "withdraw the certificates for its present heat first",
+      code: "has_certificates",
+    )
+  }
+
+  plate.former_heats.push(FormerHeat { heat: plate.heat, corrected })
+  plate.heat = heat
+  state.plates.put(id, plate)
 }
 
 fn show(_: SignedIn<Text>, request: Request, id: Str) -> PlateReply {
