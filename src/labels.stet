@@ -22,7 +22,7 @@ fn correct(caller: SignedIn<Text>, request: Request, id: Str, new: NewLabel) -> 
 
   database.write(request, caller, (state, tx) => {
     correct_label(edit state, tx, id, new)
-    http.json_of(200, tracing.certified_piece(state, id))
+    http.json_of(200, tracing.piece_details(state, id))
   })
 }
 

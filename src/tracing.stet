@@ -15,17 +15,18 @@ pub fn add_routes(edit router: http.Router<Text>) {
 
 pub data FormerLabelReply is Json { label: Text, corrected: CorrectionReply }
 
-pub data CertifiedPiece is Json {
+// Any piece, whether or not it has a certificate, with what a list of pieces leaves out.
+pub data PieceDetails is Json {
   piece: format.Flat<PieceReply>,
   former_labels: List<FormerLabelReply>,
   certificates: List<CertificateReply>,
 }
 
-fn show(_: SignedIn<Text>, request: Request, id: Str) -> CertifiedPiece {
-  database.read(request, state => certified_piece(state, id))
+fn show(_: SignedIn<Text>, request: Request, id: Str) -> PieceDetails {
+  database.read(request, state => piece_details(state, id))
 }
 
-pub fn certified_piece(state: State, id: Str) -> CertifiedPiece {
+pub fn piece_details(state: State, id: Str) -> PieceDetails {
   claim succeeds == state.pieces.has(id)
   claim if succeeds {
     piece = result.piece.value
@@ -43,7 +44,7 @@ pub fn certified_piece(state: State, id: Str) -> CertifiedPiece {
   }
 
   stored = error.found(state.pieces.get(id))
-  CertifiedPiece {
+  PieceDetails {
     piece: format.Flat(replies.piece(state, id, stored)),
     former_labels: state.former_labels_of(id).map(former => FormerLabelReply {
       label: former.label,
