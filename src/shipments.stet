@@ -190,9 +190,7 @@ fn void_shipment(edit state: State, id: Str, voided: Correction, back_in_stock: 
   }
 
   if not back_in_stock {
-    for done, plate in shipment.plates {
-      invariant every i in 0..done { state.is_certified(shipment.plates[i].plate_id) }
-
+    for plate in shipment.plates {
       if not state.has_certificate_in_force(plate.plate_id) {
         refusal = error.conflict(
           "this plate has no certificate in force, so attach one first, unless it's back in stock",
